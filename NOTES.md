@@ -1,0 +1,16 @@
+# Notes
+
+## Open questions about the spec
+- **What is "too few"?** Taken as: less than one measurement's worth lies beyond the percentile. So p50 needs 2, p99 (and p1) needs 100, and p99.9 needs 1,000.
+- **Which percentile is the "true" one?** Taken as nearest rank: the shortest time within which at least that share of the loads ended. Nothing is interpolated.
+- **Do "rolling" windows overlap?** Either, as the caller chooses. A window has a length and a step, such as the last minute, every 10 seconds.
+- **What closes a window?** The collector's clock, and never a measurement's timestamp, so that one reader with a wrong clock can't close everyone's windows.
+- **Are the regions known in advance?** Taken as yes, since memory couldn't be fixed otherwise.
+
+## Rules that must always hold
+1. The true percentile of the accepted measurements lies within the reported range, however long the loads that timed out would really have taken.
+2. A range is no wider than its stated error, unless timeouts widen it.
+3. Regional counts add up exactly to the overall count.
+4. A window with too few measurements for a percentile says so, and one with enough gives a range.
+5. An accepted measurement is counted once in each window that covers its timestamp, and in no other. A refused one is counted nowhere, and the caller is told why.
+6. Memory stays within the limit that I set, however long the stream runs, and no measurement is dropped to keep it there.
