@@ -1,0 +1,26 @@
+// Divides load times into cells that widen with the time. A histogram has at most one bucket for
+// each cell.
+//
+// At precision p, each doubling of the time is cut into 2^p equal cells. So each cell lies inside
+// one cell of any lower precision, and buckets can always be combined without splitting one.
+
+// This is the unit of Go's time.Duration, so nothing is rounded on the way in.
+pub type Nanoseconds = Int where it >= 0
+
+// Cells start out under 1% wide, which is finer than page loads can be timed.
+pub const finest = 7
+
+pub type Precision = Int where 0 <= it <= finest
+
+// At precision 0 there's one cell for 0, and one for each power of two.
+pub const coarsest_cell_count = 64
+pub const finest_cell_count = (64 - finest) << finest
+
+// Returns the shortest time that shares a cell with `time`.
+pub fn cell_start(time: Nanoseconds, precision: Precision) -> Nanoseconds {
+  dropped_bits = max(time.bit_width() - 1 - precision, 0)
+  (time >> dropped_bits) << dropped_bits
+}
+
+// Returns the most that two times in one cell can differ by, as a fraction of the shorter.
+pub fn relative_error(precision: Precision) -> F64 { 1.0 / F64(1 << precision) }
