@@ -1,6 +1,6 @@
 // Made-up page loads for the other tests.
 import random
-import ./histogram { Histogram, Load }
+import ./histogram { Capacity, Histogram, Load }
 
 // The seed also picks how widely the times are spread, and how many of the loads time out.
 pub fn scattered_loads(seed: u32, size: Size) -> List<Load> {
@@ -13,9 +13,9 @@ pub fn scattered_loads(seed: u32, size: Size) -> List<Load> {
   })
 }
 
-// The histogram is as small as can be, so that it soon has to combine buckets.
-pub fn histogram_of(loads: [Load]) -> Histogram {
-  var made = Histogram.new(64)
+// By default the histogram is as small as can be, so that it soon has to combine buckets.
+pub fn histogram_of(loads: [Load], capacity: Capacity = 64) -> Histogram {
+  var made = Histogram.new(capacity)
   for load in loads { made.record(load) }
   made
 }
