@@ -1,0 +1,21 @@
+import ./histogram { Load }
+
+const two_regions = PaneShape { region_count: 2, capacity: 64 }
+
+test "panes stay in order, with one for each start" {
+  var panes = List<Pane>()
+  for start in [5, 3, 5, 9, 4, 3] {
+    at = find_or_insert(edit panes, start, two_regions)
+    expect panes[at].start == start
+  }
+
+  expect panes.map(pane => pane.start) == [3, 4, 5, 9]
+}
+
+test "merging keeps the regions apart" {
+  var minute = Pane.new(0, two_regions), second = Pane.new(7, two_regions)
+  second.regions[1].record(Load { time: 300 })
+  minute.merge(second)
+  minute.merge(second)
+  expect minute.regions.map(loads => loads.count()) == [0, 2]
+}
