@@ -1,0 +1,80 @@
+// A tracker's settings, and how its memory limit is shared out among its histograms.
+import ./grid
+import ./histogram { Capacity }
+import ./percentiles { Percentile }
+
+// Reports on the last `length` seconds, every `step` seconds. If the two are equal, the windows
+// don't overlap.
+pub data Window { length: u32, step: u32 }
+
+pub data Config {
+  // Regions are numbered from 0.
+  region_count: u32,
+  windows: List<Window>,
+  percentiles: List<Percentile>,
+  // How many seconds a measurement may be behind the clock. Windows close this much after they end.
+  max_lateness: u32,
+  // How many seconds a measurement may be ahead of the clock.
+  max_lead: u32,
+  // In bytes.
+  memory_limit: Int,
+}
+
+pub type ConfigError =
+  | no_regions
+  | no_windows
+  | bad_window(Window)
+  // This holds the smallest limit that would do.
+  | too_little_memory(Int)
+  | too_large
+
+ConfigError is Shown {
+  fn text(self) -> Text {
+    match self {
+      :no_regions => "there are no regions"
+      :no_windows => "there are no windows"
+      :bad_window(window) =>
+        "a window of {window.length}s isn't one or more whole steps of {window.step}s"
+      :too_little_memory(needed) => "these settings need a memory limit of at least {needed} bytes"
+      :too_large => "no memory limit is enough for these settings"
+    }
+  }
+}
+
+// Checks the settings, and returns how many buckets each histogram may have. Every histogram that
+// could ever exist at once gets an equal share, so a busy one can't starve the others.
+pub fn Config.histogram_capacity(self) -> Capacity fails ConfigError {
+  if @region_count == 0 { fail :no_regions }
+  if @windows.is_empty() { fail :no_windows }
+  if @windows.first_where(window => not window.is_valid()) is some(bad) { fail :bad_window(bad) }
+
+  needed = Int.of(@peak_bytes(grid.coarsest_cell_count)) else fail :too_large
+  if @memory_limit < needed { fail :too_little_memory(needed) }
+
+  more_buckets = i128(@memory_limit - needed) / (@most_histograms() * bucket_bytes)
+  min(grid.coarsest_cell_count + Int(more_buckets), grid.finest_cell_count)
+}
+
+pub fn Window.is_valid(self) -> Bool { 0 < @step <= @length and @length % @step == 0 }
+
+const bucket_bytes = 32
+
+// These are generous, to cover the allocator's overhead and the spare room in lists. The Go tests
+// check them against what's really allocated.
+const histogram_overhead = 256
+const estimate_bytes = 64
+const tracker_overhead = 4096
+
+// Returns the most memory that a tracker can use, including the one report that it's making.
+fn Config.peak_bytes(self, capacity: Capacity) -> i128 {
+  histogram_bytes = i128(histogram_overhead + (capacity + 1) * bucket_bytes)
+  estimates = (i128(@region_count) + 1) * i128(@percentiles.size + 2)
+  tracker_overhead + @most_histograms() * histogram_bytes + estimates * estimate_bytes
+}
+
+// Besides those in panes, a report needs two histograms, and coarsening needs one.
+fn Config.most_histograms(self) -> i128 {
+  open_seconds = i128(@max_lateness) + 1 + i128(@max_lead)
+  steps = @windows.sum(window => i128(window.length / window.step))
+  (open_seconds + steps) * i128(@region_count) + 3
+}

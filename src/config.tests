@@ -1,0 +1,39 @@
+const newsroom = Config {
+  region_count: 4,
+  windows: [Window { length: 1, step: 1 }, Window { length: 60, step: 10 }],
+  percentiles: [500_000, 990_000],
+  max_lateness: 5,
+  max_lead: 2,
+  memory_limit: 1_000_000,
+}
+
+fn capacity_within(memory_limit: Int) -> Capacity {
+  Config { ..newsroom, memory_limit }.histogram_capacity()
+}
+
+expect newsroom.most_histograms() == (8 + 1 + 6) * 4 + 3
+expect Config { ..newsroom, region_count: 0 }.histogram_capacity() fails :no_regions
+expect Config { ..newsroom, windows: [] }.histogram_capacity() fails :no_windows
+
+test "a window has to be one or more whole steps" {
+  (length, step) = each((60, 0), (0, 10), (0, 0), (60, 7), (10, 60))
+  window = Window { length: u32(length), step: u32(step) }
+  expect Config { ..newsroom, windows: [window] }.histogram_capacity() fails :bad_window(_)
+}
+
+test "a limit that's too small is refused with the smallest that would do" {
+  expect capacity_within(each(Int.min_value(), 0, 152_543)) fails :too_little_memory(152_544)
+  expect capacity_within(152_544) == 64
+}
+
+test "histograms get as many buckets as the limit allows, until they have no use for more" {
+  capacity = capacity_within(1_000_000)
+  expect newsroom.peak_bytes(capacity) <= 1_000_000 < newsroom.peak_bytes(capacity + 1)
+  expect capacity_within(Int.max_value()) == grid.finest_cell_count
+}
+
+test "the largest settings are refused, and don't overflow" {
+  most = u32.max_value()
+  huge = Config { ..newsroom, region_count: most, windows: [Window { length: most, step: 1 }] }
+  expect huge.histogram_capacity() fails :too_large
+}
