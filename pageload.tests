@@ -1,0 +1,79 @@
+import ./src/config { Window }
+import ./src/percentiles { Bounds }
+
+const minutes = Config {
+  region_count: 2,
+  windows: [Window { length: 60, step: 60 }],
+  percentiles: [500_000, 750_000, 990_000],
+  max_lateness: 5,
+  max_lead: 2,
+  memory_limit: 100_000,
+}
+
+fn at(second: Int) -> Moment { Moment.from_seconds(second) }
+fn load_at(second: Int) -> Measurement { Measurement { second, region: 0, nanoseconds: 100 } }
+
+fn Tracker.reports_at(edit self, second: Int) -> List<Report> {
+  var reports = List<Report>()
+  @advance(at(second), report => reports.push(report))
+  reports
+}
+
+fn spans_and_counts(reports: [Report]) -> List<(Int, Int, Int)> {
+  reports.map(report => (report.start, report.end, report.breakdown.overall.count))
+}
+
+test "a closing window yields ranges, open ranges and too few" {
+  var tracker = Tracker.new(minutes, at(605))
+  var verdicts = [Verdict.too_late; 5]
+  batch = [
+    Measurement { second: 600, region: 0, nanoseconds: 100 },
+    Measurement { second: 601, region: 1, nanoseconds: 200 },
+    Measurement { second: 601, region: 2, nanoseconds: 1 },
+    Measurement { second: 602, region: 1, nanoseconds: 900, timed_out: true },
+    Measurement { second: 600, region: 1, nanoseconds: 900, timed_out: true },
+  ]
+
+  tracker.record_all(batch, edit verdicts)
+  expect verdicts == [:accepted, :accepted, :unknown_region, :accepted, :accepted]
+  expect tracker.reports_at(665) is [report]
+    and report.breakdown.regions.map(region => region.count) == [1, 3]
+    and report.breakdown.overall.estimates
+      == [:between(Bounds { low: 200, high: 200 }), :at_least(900), :too_few(100)]
+}
+
+test "a bad measurement is refused with the reason, and isn't counted" {
+  var tracker = Tracker.new(minutes, at(630))
+  expect tracker.record(Measurement { ..load_at(630), region: each(-1, 2) }) == :unknown_region
+  expect tracker.record(Measurement { ..load_at(630), nanoseconds: -1 }) == :negative_time
+  expect tracker.record(load_at(each(624, Int.min_value()))) == :too_late
+  expect tracker.record(load_at(each(633, Int.max_value()))) == :too_early
+  expect tracker.record(load_at(625)) == :accepted and tracker.record(load_at(632)) == :accepted
+  expect spans_and_counts(tracker.reports_at(665)) == [(600, 660, 2)]
+}
+
+test "a window waits for late measurements, and a clock that steps back doesn't reopen it" {
+  var tracker = Tracker.new(minutes, at(630))
+  expect tracker.reports_at(664).is_empty()
+  expect tracker.record(load_at(659)) == :accepted and tracker.record(load_at(660)) == :accepted
+  expect spans_and_counts(tracker.reports_at(665)) == [(600, 660, 1)]
+  expect tracker.reports_at(640).is_empty()
+  expect tracker.record(load_at(659)) == :too_late
+}
+
+test "a clock that jumps a thousand years gives one report for the gap" {
+  var tracker = Tracker.new(minutes, at(630))
+  _ = tracker.record(load_at(630))
+  reports = tracker.reports_at(31_536_000_665)
+  expect spans_and_counts(reports) == [(600, 660, 1), (660, 31_536_000_660, 0)]
+  expect reports.map(report => report.window_count) == [1, 525_600_000]
+}
+
+test "a window that began before the tracker did is partial" {
+  var on_time = Tracker.new(Config { ..minutes, max_lateness: 0 }, at(600))
+  expect on_time.reports_at(660) is [whole] and not whole.is_partial
+
+  var just_after = Tracker.new(Config { ..minutes, max_lateness: 0 }, at(600) + 1ms)
+  expect just_after.reports_at(660) is [first] and first.is_partial
+  expect just_after.reports_at(720) is [next] and not next.is_partial
+}
