@@ -27,7 +27,7 @@ pub data Report {
   end: Int,
   // This is 1, unless several empty windows in a row closed at once.
   window_count: Int,
-  // Whether the tracker wasn't running for some of the time that these measurements could arrive.
+  // Whether it began before the tracker did, or was closed early by `finish`.
   is_partial: Bool,
   breakdown: Breakdown,
 }
@@ -78,6 +78,20 @@ export fn Tracker.advance(edit self, now: Moment, emit: fn(Report)) {
   @close_before(@first_open_second(), emit)
 }
 
+// Ends the stream. Windows close early until every accepted measurement has been in a report for
+// each window in the Config.
+export fn Tracker.finish(take self, emit: fn(Report)) {
+  var until = @now.seconds()
+  if @open_seconds.last() is some(newest) { until = max(until, newest.start + 1) }
+  @close_before(until, emit)
+
+  for window in 0..@all_series.size {
+    if @all_series[window].has_unreported_loads() {
+      emit(@close_window(window, @all_series[window].end))
+    }
+  }
+}
+
 fn Tracker.first_open_second(self) -> Int { @now.seconds() - @config.max_lateness }
 
 // Closes the seconds before `until`, and the windows that they complete.
@@ -104,7 +118,8 @@ fn Tracker.close_window(edit self, window: Size, until: Int) -> Report {
     start: closed.start,
     end: closed.end,
     window_count: closed.window_count,
-    is_partial: closed.start < @started.micros().ceil_div(1_000_000),
+    is_partial: closed.start < @started.micros().ceil_div(1_000_000)
+      or closed.end > @first_open_second(),
     breakdown: closed.breakdown,
   }
 }

@@ -77,3 +77,20 @@ test "a window that began before the tracker did is partial" {
   expect just_after.reports_at(660) is [first] and first.is_partial
   expect just_after.reports_at(720) is [next] and not next.is_partial
 }
+
+fn Tracker.final_reports(take self) -> List<Report> {
+  var reports = List<Report>()
+  @finish(report => reports.push(report))
+  reports
+}
+
+test "finishing reports what's still open, even ahead of the clock, as partial" {
+  var tracker = Tracker.new(minutes, at(599))
+  _ = tracker.reports_at(659)
+  expect tracker.record(load_at(655)) == :accepted and tracker.record(load_at(661)) == :accepted
+  reports = tracker.final_reports()
+  expect spans_and_counts(reports) == [(600, 660, 1), (660, 720, 1)]
+  expect reports.all(report => report.is_partial)
+}
+
+expect Tracker.new(minutes, at(630)).final_reports().is_empty()

@@ -30,6 +30,11 @@ pub fn Series.roll_in(edit self, second: Pane, shape: PaneShape) {
   @steps[at].merge(second)
 }
 
+// Only the newest step hasn't been part of an earlier window.
+pub fn Series.has_unreported_loads(self) -> Bool {
+  @steps.last() is some(newest) and newest.start == @end - @window.step
+}
+
 // Closes the next window, given that every second before `until` has been rolled in. If it's empty,
 // so are the rest up to `until`, and they close with it. That keeps a jump of the clock from making
 // millions of reports.
