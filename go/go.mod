@@ -1,0 +1,3 @@
+module pageload
+
+go 1.24

@@ -1,0 +1,12 @@
+#include <stdlib.h>
+#include "lib/pageload.h"
+
+// The header defines these names as themselves, and cgo then finds them inconsistent between files.
+#undef pageload_IntList
+#undef pageload_WindowList
+
+// A tracker, and the heap that all of its calls have to use.
+typedef struct {
+  pageload_Heap heap;
+  pageload_Tracker tracker;
+} State;

@@ -1,0 +1,84 @@
+package pageload
+
+import (
+	"math"
+	"slices"
+	"strings"
+	"testing"
+	"time"
+)
+
+var noon = time.Date(2027, 1, 8, 12, 0, 0, 0, time.UTC)
+
+func minutes() Config {
+	return Config{
+		Regions:     []string{"eu", "us"},
+		Windows:     []Window{{Length: time.Minute, Step: time.Minute}},
+		Percentiles: []float64{50, 99.9},
+		MaxLead:     2 * time.Second,
+		MemoryLimit: 1 << 20,
+	}
+}
+
+func startAtNoon(t testing.TB, config Config) *Tracker {
+	t.Helper()
+	tracker, err := New(config, noon)
+	if err != nil {
+		t.Fatal(err)
+	}
+	t.Cleanup(tracker.Close)
+	return tracker
+}
+
+func TestBadSettingsAreExplained(t *testing.T) {
+	for message, spoil := range map[string]func(*Config){
+		"no regions":           func(c *Config) { c.Regions = nil },
+		`"eu" is listed twice`: func(c *Config) { c.Regions[1] = "eu" },
+		"no windows":           func(c *Config) { c.Windows = nil },
+		"whole steps of 7s":    func(c *Config) { c.Windows[0].Step = 7 * time.Second },
+		"whole steps of 0s":    func(c *Config) { c.Windows[0].Step = 0 },
+		"1.5s isn't a whole":   func(c *Config) { c.MaxLead = 1500 * time.Millisecond },
+		"-1s isn't a whole":    func(c *Config) { c.MaxLateness = -time.Second },
+		"percentile 0 ":        func(c *Config) { c.Percentiles[0] = 0 },
+		"percentile 100 ":      func(c *Config) { c.Percentiles[0] = 100 },
+		"percentile NaN ":      func(c *Config) { c.Percentiles[0] = math.NaN() },
+		"percentile 50.00001 ": func(c *Config) { c.Percentiles[0] = 50.00001 },
+		"at least 30560 bytes": func(c *Config) { c.MemoryLimit = 0 },
+	} {
+		config := minutes()
+		spoil(&config)
+		if _, err := New(config, noon); err == nil || !strings.Contains(err.Error(), message) {
+			t.Errorf("got %v, want %q", err, message)
+		}
+	}
+}
+
+func TestABadMeasurementDoesNotSpoilItsBatch(t *testing.T) {
+	refusals, err := startAtNoon(t, minutes()).RecordAll([]Measurement{
+		{Region: "eu", At: noon, LoadTime: math.MaxInt64},
+		{Region: "moon", At: noon},
+		{Region: "us", At: noon, LoadTime: -1},
+		{Region: "us", At: noon.Add(-1)},
+		{Region: "us"},
+		{Region: "us", At: noon.Add(3*time.Second - 1)},
+		{Region: "us", At: noon.Add(3 * time.Second)},
+	})
+	want := []Refusal{{1, ErrUnknownRegion}, {2, ErrNegativeTime}, {3, ErrTooLate}, {4, ErrTooLate}, {6, ErrTooEarly}}
+	if err != nil || !slices.Equal(refusals, want) {
+		t.Errorf("got %v and %v, want %v", refusals, err, want)
+	}
+}
+
+func TestAnEmptyBatchIsAccepted(t *testing.T) {
+	if refusals, err := startAtNoon(t, minutes()).RecordAll(nil); refusals != nil || err != nil {
+		t.Errorf("got %v and %v", refusals, err)
+	}
+}
+
+func TestAClosedTrackerSaysSo(t *testing.T) {
+	tracker := startAtNoon(t, minutes())
+	tracker.Close()
+	if err := tracker.Record(Measurement{Region: "eu", At: noon}); err != ErrClosed {
+		t.Errorf("got %v", err)
+	}
+}
