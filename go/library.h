@@ -10,3 +10,6 @@ typedef struct {
   pageload_Heap heap;
   pageload_Tracker tracker;
 } State;
+
+// This is written in Go, in report.go.
+void pageloadCollectReport(void *context, pageload_Report *report);
