@@ -1,0 +1,171 @@
+package pageload
+
+import (
+	"errors"
+	"fmt"
+	"math"
+	"math/rand/v2"
+	"slices"
+	"testing"
+	"time"
+)
+
+func newsroom(regions int, memoryLimit int64) Config {
+	config := Config{
+		Windows:     []Window{{time.Second, time.Second}, {time.Minute, 10 * time.Second}, {time.Hour, time.Hour}},
+		Percentiles: []float64{50, 99, 99.9},
+		MaxLateness: 5 * time.Second,
+		MaxLead:     2 * time.Second,
+		MemoryLimit: memoryLimit,
+	}
+	for i := range regions {
+		config.Regions = append(config.Regions, fmt.Sprint("region ", i))
+	}
+	return config
+}
+
+// traffic returns loads that mostly take about a second, with a long tail that's cut off at 30s.
+func traffic(random *rand.Rand, regions []string, at time.Time, count int) []Measurement {
+	batch := make([]Measurement, count)
+	for i := range batch {
+		loadTime := time.Duration(1e9 * math.Exp(1.2*random.NormFloat64()))
+		batch[i] = Measurement{
+			Region:   regions[random.IntN(len(regions))],
+			At:       at,
+			LoadTime: min(loadTime, 30*time.Second),
+			TimedOut: loadTime > 30*time.Second,
+		}
+	}
+	return batch
+}
+
+// setSize is generic because a test can't name C's types.
+func setSize[Size ~uint64](size *Size, bytes int64) { *size = Size(bytes) }
+
+func smallestLimit(t *testing.T, config Config) (limit int64) {
+	config.MemoryLimit = 0
+	_, refusal := New(config, noon)
+	const format = "pageload: these settings need a memory limit of at least %d"
+	if _, err := fmt.Sscanf(refusal.Error(), format, &limit); err != nil {
+		t.Fatal(refusal)
+	}
+	return limit
+}
+
+// fillUp keeps every open second and every step of a window busy with times of all sizes, in a heap
+// that stops any call that would take it past hardLimit.
+func fillUp(t *testing.T, config Config, hardLimit int64) error {
+	tracker := startAtNoon(t, config)
+	setSize(&tracker.state.heap.limit, hardLimit)
+	random := rand.New(rand.NewPCG(1, 1))
+	for second := range 300 {
+		now := noon.Add(time.Duration(second) * time.Second)
+		if _, err := tracker.Advance(now); err != nil {
+			return err
+		}
+		batch := traffic(random, config.Regions, now.Add(config.MaxLead), 300)
+		for i := range batch {
+			batch[i].LoadTime = time.Duration(random.Int64() >> random.IntN(63))
+		}
+		if _, err := tracker.RecordAll(batch); err != nil {
+			return err
+		}
+	}
+	t.Logf("%d of %d bytes are in use", tracker.state.heap.size, hardLimit)
+	_, err := tracker.Finish()
+	return err
+}
+
+func TestMemoryStaysWithinTheLimit(t *testing.T) {
+	manyWindows, manySteps, manyPercentiles := newsroom(1, 0), newsroom(1, 0), newsroom(3, 0)
+	manyWindows.Windows = slices.Repeat([]Window{{time.Minute, time.Minute}}, 130)
+	manySteps.Windows = []Window{{257 * time.Second, time.Second}}
+	manyPercentiles.Percentiles = slices.Repeat([]float64{50}, 513)
+
+	for name, config := range map[string]Config{
+		"tiny":             minutes(),
+		"many regions":     newsroom(33, 0),
+		"many windows":     manyWindows,
+		"many steps":       manySteps,
+		"many percentiles": manyPercentiles,
+	} {
+		smallest := smallestLimit(t, config)
+		for _, config.MemoryLimit = range []int64{smallest, smallest * 3 / 2, smallest * 7} {
+			if err := fillUp(t, config, config.MemoryLimit); err != nil {
+				t.Errorf("%s, in %d bytes: %v", name, config.MemoryLimit, err)
+			}
+		}
+	}
+}
+
+// This also shows that the test above would notice a tracker that went over its limit.
+func TestRunningOutOfMemoryClosesTheTrackerAndNotTheProgram(t *testing.T) {
+	if err := fillUp(t, newsroom(4, 1<<20), 1<<19); !errors.Is(err, ErrClosed) {
+		t.Errorf("got %v", err)
+	}
+}
+
+func TestAnHourOfABigStoryAgreesWithSorting(t *testing.T) {
+	config := newsroom(8, 1<<20)
+	tracker := startAtNoon(t, config)
+	random := rand.New(rand.NewPCG(2, 2))
+	var trueTimes []time.Duration
+	for second := range 3600 {
+		now := noon.Add(time.Duration(second) * time.Second)
+		if _, err := tracker.Advance(now); err != nil {
+			t.Fatal(err)
+		}
+		batch := traffic(random, config.Regions, now, 500)
+		if refusals, err := tracker.RecordAll(batch); refusals != nil || err != nil {
+			t.Fatal(refusals, err)
+		}
+		for _, load := range batch {
+			if load.TimedOut {
+				load.LoadTime += time.Duration(random.Int64N(int64(time.Hour)))
+			}
+			trueTimes = append(trueTimes, load.LoadTime)
+		}
+	}
+
+	reports, err := tracker.Finish()
+	if err != nil {
+		t.Fatal(err)
+	}
+	hour := reports[slices.IndexFunc(reports, func(r Report) bool { return r.Window.Length == time.Hour })]
+	if hour.Overall.Count != int64(len(trueTimes)) || hour.Overall.RelativeError <= 1.0/128 {
+		t.Fatalf("want every load, in buckets that had to be combined, but got %+v", hour.Overall)
+	}
+	t.Logf("%+v", hour.Overall)
+	slices.Sort(trueTimes)
+	for i, perThousand := range []int{500, 990, 999} {
+		truth, estimate := trueTimes[len(trueTimes)*perThousand/1000-1], hour.Overall.Estimates[i]
+		if estimate.Kind == TooFew || truth < estimate.Low || truth > estimate.High {
+			t.Errorf("got %v, but the truth is %v", estimate, truth)
+		}
+	}
+}
+
+// Each pass is one second of 100,000 loads from 20 regions, along with the windows that it closes.
+func BenchmarkBusySecond(b *testing.B) {
+	const loads = 100_000
+	for _, megabytes := range []int64{2, 64} {
+		for _, batchSize := range []int{1, 1000} {
+			b.Run(fmt.Sprintf("%dMB/batches of %d", megabytes, batchSize), func(b *testing.B) {
+				config := newsroom(20, megabytes<<20)
+				tracker, now := startAtNoon(b, config), noon
+				second := traffic(rand.New(rand.NewPCG(3, 3)), config.Regions, now, loads)
+				for b.Loop() {
+					now = now.Add(time.Second)
+					tracker.Advance(now)
+					for i := range second {
+						second[i].At = now
+					}
+					for batch := range slices.Chunk(second, batchSize) {
+						tracker.RecordAll(batch)
+					}
+				}
+				b.ReportMetric(float64(b.Elapsed())/float64(b.N*loads), "ns/load")
+			})
+		}
+	}
+}
