@@ -57,7 +57,7 @@ pub fn Config.histogram_capacity(self) -> Capacity fails ConfigError {
 
 pub fn Window.is_valid(self) -> Bool { 0 < @step <= @length and @length % @step == 0 }
 
-const bucket_bytes = 32
+const bucket_bytes = 40
 
 // These are generous, to cover the allocator's overhead and the spare room in lists. The Go tests
 // check them against what's really allocated.

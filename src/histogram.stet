@@ -6,7 +6,14 @@ pub data Load { time: Nanoseconds, timed_out: Bool = false }
 
 // The loads in one cell of the grid. `low` and `high` are the shortest and longest of their times,
 // which are often closer together than the cell's edges.
-pub data Bucket { low: Nanoseconds, high: Nanoseconds, finished: Size, timed_out: Size }
+pub data Bucket {
+  low: Nanoseconds,
+  high: Nanoseconds,
+  finished: Size = 0,
+  timed_out: Size = 0,
+  // This keeps the timeouts from being taken for the quicker loads that share their bucket.
+  shortest_cutoff: Nanoseconds = Int.max_value(),
+}
 
 // With room for every cell of the coarsest grid, any load can be made to fit.
 pub type Capacity = Int where grid.coarsest_cell_count <= it <= grid.finest_cell_count
@@ -26,14 +33,7 @@ pub fn Histogram.new(capacity: Capacity) -> Histogram {
 pub fn Histogram.count(self) -> Int { @buckets.sum(bucket => bucket.finished + bucket.timed_out) }
 pub fn Histogram.timeouts(self) -> Int { @buckets.sum(bucket => Int(bucket.timed_out)) }
 
-pub fn Histogram.record(edit self, load: Load) {
-  @add(Bucket {
-    low: load.time,
-    high: load.time,
-    finished: Int(not load.timed_out),
-    timed_out: Int(load.timed_out),
-  })
-}
+pub fn Histogram.record(edit self, load: Load) { @add(bucket_of(load)) }
 
 // Adds all of the other histogram's loads to this one.
 pub fn Histogram.merge(edit self, other: Histogram) {
@@ -64,12 +64,21 @@ fn place(edit buckets: List<Bucket>, bucket: Bucket, precision: Precision) {
   }
 }
 
+fn bucket_of(load: Load) -> Bucket {
+  if load.timed_out {
+    Bucket { low: load.time, high: load.time, timed_out: 1, shortest_cutoff: load.time }
+  } else {
+    Bucket { low: load.time, high: load.time, finished: 1 }
+  }
+}
+
 fn joined(a: Bucket, b: Bucket) -> Bucket {
   Bucket {
     low: min(a.low, b.low),
     high: max(a.high, b.high),
     finished: a.finished + b.finished,
     timed_out: a.timed_out + b.timed_out,
+    shortest_cutoff: min(a.shortest_cutoff, b.shortest_cutoff),
   }
 }
 

@@ -5,7 +5,7 @@ test "close times share a bucket, which remembers the shortest and the longest" 
     histogram_of([Load { time: 5000 }, Load { time: 1002, timed_out: true }, Load { time: 1001 }])
 
   expect histogram.buckets == [
-    Bucket { low: 1001, high: 1002, finished: 1, timed_out: 1 },
+    Bucket { low: 1001, high: 1002, finished: 1, timed_out: 1, shortest_cutoff: 1002 },
     Bucket { low: 5000, high: 5000, finished: 1, timed_out: 0 },
   ]
 }

@@ -47,8 +47,9 @@ fn nearest_rank(percentile: Percentile, count: Int) -> Int {
 fn lower_bound(buckets: [Bucket], rank: Int) -> Nanoseconds? {
   var left = rank
   for bucket in buckets {
+    if left <= bucket.finished { return bucket.low }
     left -= bucket.finished + bucket.timed_out
-    if left <= 0 { return bucket.low }
+    if left <= 0 { return bucket.shortest_cutoff }
   }
 
   none

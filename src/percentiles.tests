@@ -29,6 +29,12 @@ test "a timeout with a short cutoff may have been the slowest load" {
   expect estimate_of(500_000, 8, [0, 0]) == :between(Bounds { low: 3, high: 5 })
 }
 
+test "timeouts last at least their cutoff, even in a bucket with quicker loads" {
+  timeout = Load { time: 30_000, timed_out: true }
+  one_bucket = histogram_of([Load { time: 29_990 }, timeout, timeout])
+  expect one_bucket.buckets.size == 1 and estimate(one_bucket, 500_000) == :at_least(30_000)
+}
+
 test nearest_rank {
   500_000, 3               => 2
   500_000, 4               => 2
