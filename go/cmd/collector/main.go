@@ -1,0 +1,111 @@
+// Collector is a small caller of the pageload package. It takes page loads over HTTP, and prints
+// each window as it closes.
+package main
+
+import (
+	"context"
+	"errors"
+	"flag"
+	"fmt"
+	"io"
+	"log"
+	"net"
+	"net/http"
+	"os"
+	"os/signal"
+	"strings"
+	"syscall"
+	"text/tabwriter"
+	"time"
+
+	"pageload"
+)
+
+func main() {
+	address := flag.String("listen", "127.0.0.1:8080", "the address to listen on")
+	regions := flag.String("regions", "eu,us,asia", "the regions, separated by commas")
+	length := flag.Duration("window", time.Minute, "how much time each report covers")
+	step := flag.Duration("step", 10*time.Second, "how often to report")
+	memory := flag.Int64("memory", 4<<20, "the tracker's memory limit, in bytes")
+	flag.Parse()
+
+	config := pageload.Config{
+		Regions:     strings.Split(*regions, ","),
+		Windows:     []pageload.Window{{Length: *length, Step: *step}},
+		Percentiles: []float64{50, 95, 99},
+		MaxLateness: 5 * time.Second,
+		MaxLead:     5 * time.Second,
+		MemoryLimit: *memory,
+	}
+	listener, err := net.Listen("tcp", *address)
+	if err != nil {
+		log.Fatal(err)
+	}
+
+	ctx, stop := signal.NotifyContext(context.Background(), os.Interrupt, syscall.SIGTERM)
+	defer stop()
+	if err := run(ctx, config, listener, os.Stdout); err != nil {
+		log.Fatal(err)
+	}
+}
+
+// run collects until ctx ends, and then prints the windows that were still open.
+func run(ctx context.Context, config pageload.Config, listener net.Listener, out io.Writer) error {
+	tracker, err := pageload.New(config, time.Now())
+	if err != nil {
+		return err
+	}
+	defer tracker.Close()
+
+	server := &http.Server{Handler: routes(tracker), ReadTimeout: 10 * time.Second}
+	defer server.Close()
+	failed := make(chan error, 1)
+	go func() { failed <- server.Serve(listener) }()
+
+	show := func(reports []pageload.Report, err error) error {
+		for _, report := range reports {
+			err = errors.Join(err, printReport(out, report, config.Regions))
+		}
+		return err
+	}
+
+	ticks := time.Tick(time.Second)
+	for {
+		select {
+		case <-ticks:
+			if err := show(tracker.Advance(time.Now())); err != nil {
+				return err
+			}
+		case err := <-failed:
+			return errors.Join(err, show(tracker.Finish()))
+		case <-ctx.Done():
+			grace, cancel := context.WithTimeout(context.Background(), 10*time.Second)
+			defer cancel()
+			return errors.Join(server.Shutdown(grace), show(tracker.Finish()))
+		}
+	}
+}
+
+func printReport(out io.Writer, report pageload.Report, regions []string) error {
+	table := tabwriter.NewWriter(out, 0, 0, 2, ' ', 0)
+	fmt.Fprint(table, report.Start.Format(time.RFC3339), " to ", report.End.Format(time.RFC3339))
+	if report.Partial {
+		fmt.Fprint(table, " (partial)")
+	}
+	fmt.Fprintln(table)
+
+	printSummary(table, "overall", report.Overall)
+	for _, region := range regions {
+		printSummary(table, region, report.Regions[region])
+	}
+	return table.Flush()
+}
+
+func printSummary(table io.Writer, name string, summary pageload.Summary) {
+	fmt.Fprintf(table, "  %s\tloads %d\ttimeouts %d\terror %.3g%%",
+		name, summary.Count, summary.Timeouts, 100*summary.RelativeError)
+	for _, estimate := range summary.Estimates {
+		fmt.Fprint(table, "\t", estimate)
+	}
+	fmt.Fprintln(table)
+}

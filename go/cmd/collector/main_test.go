@@ -1,0 +1,89 @@
+package main
+
+import (
+	"context"
+	"io"
+	"net"
+	"net/http"
+	"net/http/httptest"
+	"strings"
+	"testing"
+	"time"
+
+	"pageload"
+)
+
+// The window is so long that none closes during a test.
+const century = 100 * 365 * 24 * time.Hour
+
+var testConfig = pageload.Config{
+	Regions:     []string{"eu", "us"},
+	Windows:     []pageload.Window{{Length: century, Step: century}},
+	Percentiles: []float64{50},
+	MaxLateness: time.Minute,
+	MaxLead:     time.Minute,
+	MemoryLimit: 1 << 20,
+}
+
+func TestPostedLoadsArePrintedOnShutdown(t *testing.T) {
+	listener, err := net.Listen("tcp", "127.0.0.1:0")
+	if err != nil {
+		t.Fatal(err)
+	}
+	ctx, stop := context.WithTimeout(t.Context(), time.Minute)
+	defer stop()
+	var out strings.Builder
+	done := make(chan error, 1)
+	go func() { done <- run(ctx, testConfig, listener, &out) }()
+
+	response, err := http.Post("http://"+listener.Addr().String()+"/loads", "application/json",
+		strings.NewReader(`[
+			{"region": "eu", "took": "850ms"},
+			{"region": "eu", "took": "1s", "at": "2001-01-01T00:00:00Z"},
+			{"region": "us", "took": "30s", "timed_out": true},
+			{"region": "us", "took": "30s", "timed_out": true}]`))
+	if err != nil {
+		t.Fatal(err)
+	}
+	defer response.Body.Close()
+	reply, err := io.ReadAll(response.Body)
+	if want := "accepted 3 of 4\nload 1: " + pageload.ErrTooLate.Error() + "\n"; string(reply) != want {
+		t.Errorf("got %q and %v, want %q", reply, err, want)
+	}
+
+	stop()
+	if err := <-done; err != nil {
+		t.Fatal(err)
+	}
+	want := `
+  overall  loads 3  timeouts 2  error 0.781%  p50 at least 30s
+  eu       loads 1  timeouts 0  error 0.781%  p50 too few (needs 2)
+  us       loads 2  timeouts 2  error 0.781%  p50 at least 30s
+`
+	if _, table, _ := strings.Cut(out.String(), " (partial)"); table != want {
+		t.Errorf("got\n%swant%s", &out, want)
+	}
+}
+
+func TestAMalformedRequestRecordsNothing(t *testing.T) {
+	tracker, err := pageload.New(testConfig, time.Now())
+	if err != nil {
+		t.Fatal(err)
+	}
+	const good = `{"region": "eu", "took": "1s"}`
+	for name, body := range map[string]string{
+		"cut off":       "[" + good,
+		"no time":       "[" + good + `, {"region": "eu"}]`,
+		"time overflow": "[" + good + `, {"region": "eu", "took": "9999999h"}]`,
+		"too large":     "[" + good + strings.Repeat(" ", maxBodyBytes) + "]",
+	} {
+		response := httptest.NewRecorder()
+		routes(tracker).ServeHTTP(response, httptest.NewRequest("POST", "/loads", strings.NewReader(body)))
+		if response.Code != http.StatusBadRequest {
+			t.Errorf("%s: got %d", name, response.Code)
+		}
+	}
+	if reports, err := tracker.Finish(); reports != nil || err != nil {
+		t.Errorf("got %v and %v", reports, err)
+	}
+}
