@@ -3,6 +3,7 @@
 //
 // At precision p, each doubling of the time is cut into 2^p equal cells. So each cell lies inside
 // one cell of any lower precision, and buckets can always be combined without splitting one.
+part proofs/grid
 
 // This is the unit of Go's time.Duration, so nothing is rounded on the way in.
 pub type Nanoseconds = Int where it >= 0
@@ -18,9 +19,18 @@ pub const finest_cell_count = (64 - finest) << finest
 
 // Returns the shortest time that shares a cell with `time`.
 pub fn cell_start(time: Nanoseconds, precision: Precision) -> Nanoseconds {
-  dropped_bits = max(time.bit_width() - 1 - precision, 0)
-  (time >> dropped_bits) << dropped_bits
+  claim result <= time and result.bit_width() == time.bit_width()
+
+  clear_low_bits(time, dropped_bits(time, precision))
 }
+
+type BitCount = Int where 0 <= it <= 62
+
+fn dropped_bits(time: Nanoseconds, precision: Precision) -> BitCount {
+  max(time.bit_width() - 1 - precision, 0)
+}
+
+fn clear_low_bits(time: Nanoseconds, count: BitCount) -> Nanoseconds { (time >> count) << count }
 
 // Returns the most that two times in one cell can differ by, as a fraction of the shorter.
 pub fn relative_error(precision: Precision) -> F64 { 1.0 / F64(1 << precision) }

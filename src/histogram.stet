@@ -24,38 +24,114 @@ pub type Histogram {
   pub readonly capacity: Capacity,
   pub readonly precision: Precision = grid.finest,
   pub readonly buckets: List<Bucket>,
+  // Every load that was recorded or merged in.
+  pub readonly loads: ProofOnly<List<Load>> = proof_only([]),
 }
+  claim @buckets.size <= @capacity
+  claim fits_grid(@buckets, @precision)
+  claim describes(@buckets, @loads)
 
 pub fn Histogram.new(capacity: Capacity) -> Histogram {
+  claim result.loads.size == 0 and result.capacity == capacity
+
   Histogram { capacity, buckets: empty_buckets(capacity) }
 }
 
-pub fn Histogram.count(self) -> Int { @buckets.sum(bucket => bucket.finished + bucket.timed_out) }
-pub fn Histogram.timeouts(self) -> Int { @buckets.sum(bucket => Int(bucket.timed_out)) }
+pub fn Histogram.count(self) -> Int {
+  claim result == @loads.size
 
-pub fn Histogram.record(edit self, load: Load) { @add(bucket_of(load)) }
+  @buckets.sum(bucket => bucket.finished + bucket.timed_out)
+}
+
+pub fn Histogram.timeouts(self) -> Int {
+  claim result == @loads.count(load => load.timed_out)
+
+  @buckets.sum(bucket => Int(bucket.timed_out))
+}
+
+pub fn Histogram.record(edit self, load: Load) {
+  claim @loads == old @loads + [load] and @capacity == old @capacity
+
+  add(edit @buckets, edit @precision, bucket_of(load), @capacity)
+  @loads = proof_only(@loads + [load])
+}
 
 // Adds all of the other histogram's loads to this one.
 pub fn Histogram.merge(edit self, other: Histogram) {
-  if other.precision < @precision { @coarsen(other.precision) }
-  for bucket in other.buckets { @add(bucket) }
+  claim @loads == old @loads + other.loads and @capacity == old @capacity
+
+  if other.precision < @precision {
+    coarsen(edit @buckets, edit @precision, other.precision, @capacity)
+  }
+
+  for at, bucket in other.buckets {
+    invariant @buckets.size <= @capacity and @precision <= other.precision
+    invariant fits_grid(@buckets, @precision)
+    invariant covers(@buckets, old @buckets, other.buckets[..at])
+
+    proof grid.cells_nest(bucket.low, bucket.high, other.precision, @precision)
+    add(edit @buckets, edit @precision, bucket, @capacity)
+  }
+
+  @loads = proof_only(@loads + other.loads)
 }
 
-fn Histogram.add(edit self, bucket: Bucket) {
-  place(edit @buckets, bucket, @precision)
-  while @buckets.size > @capacity { @coarsen(@precision - 1) }
+// This and `coarsen` take a histogram's fields, since its claims don't hold partway through a
+// change.
+fn add(edit buckets: List<Bucket>, edit precision: Precision, bucket: Bucket, capacity: Capacity) {
+  proved require fits_grid(buckets, precision) and fits_cell(bucket, precision)
+
+  claim buckets.size <= capacity and precision <= old precision
+  claim fits_grid(buckets, precision)
+  claim covers(buckets, old buckets, [bucket])
+
+  place(edit buckets, bucket, precision)
+  while buckets.size > capacity {
+    invariant precision <= old precision and fits_grid(buckets, precision)
+    invariant covers(buckets, old buckets, [bucket])
+
+    coarsen(edit buckets, edit precision, precision - 1, capacity)
+  }
 }
 
-fn Histogram.coarsen(edit self, precision: Precision) {
-  var combined = empty_buckets(@capacity)
-  for bucket in @buckets { place(edit combined, bucket, precision) }
-  @buckets = combined
-  @precision = precision
+fn coarsen(
+  edit buckets: List<Bucket>,
+  edit precision: Precision,
+  to: Precision,
+  capacity: Capacity,
+) {
+  proved require fits_grid(buckets, precision) and to <= precision
+
+  claim precision == to and fits_grid(buckets, to) and buckets.size <= old buckets.size
+  claim covers(buckets, old buckets, [])
+
+  var combined = empty_buckets(capacity)
+  for at, bucket in buckets {
+    invariant fits_grid(combined, to) and combined.size <= at
+    invariant covers(combined, buckets[..at], [])
+
+    proof grid.cells_nest(bucket.low, bucket.high, precision, to)
+    place(edit combined, bucket, to)
+  }
+
+  buckets = combined
+  precision = to
 }
 
 // Joins a bucket to the one that's in its cell, or else inserts it in order.
 fn place(edit buckets: List<Bucket>, bucket: Bucket, precision: Precision) {
+  proved require fits_grid(buckets, precision) and fits_cell(bucket, precision)
+
+  claim fits_grid(buckets, precision) and buckets.size <= old buckets.size + 1
+  claim covers(buckets, old buckets, [bucket])
+
   cell = cell_start(bucket.low, precision)
+  prove every other in buckets {
+    (other.low < cell) == (cell_start(other.low, precision) < cell)
+  } by {
+    grid.cells_are_in_order(other.low, bucket.low, precision)
+  }
+
   at = buckets.partition_point(other => other.low < cell)
   if at < buckets.size and cell_start(buckets[at].low, precision) == cell {
     buckets[at] = joined(buckets[at], bucket)
@@ -88,4 +164,63 @@ fn empty_buckets(capacity: Capacity) -> List<Bucket> {
   var buckets = List<Bucket>()
   buckets.reserve_exact(capacity + 1)
   buckets
+}
+
+// The claims above are written in terms of these definitions.
+
+pub spec fn fits_cell(bucket: Bucket, precision: Precision) -> Bool {
+  cell_start(bucket.low, precision) == cell_start(bucket.high, precision)
+    and bucket.low <= bucket.high
+    and bucket.low <= bucket.shortest_cutoff
+    and (bucket.timed_out == 0 or bucket.shortest_cutoff <= bucket.high)
+}
+
+// Each bucket has a cell to itself, and they're in order.
+pub spec fn fits_grid(buckets: [Bucket], precision: Precision) -> Bool {
+  (every bucket in buckets { fits_cell(bucket, precision) }) and every j in 0..buckets.size {
+    every i in 0..j {
+      cell_start(buckets[i].low, precision) < cell_start(buckets[j].low, precision)
+    }
+  }
+}
+
+pub spec fn total(buckets: [Bucket]) -> Int {
+  buckets.sum(bucket => bucket.finished + bucket.timed_out)
+}
+
+pub spec fn total_timeouts(buckets: [Bucket]) -> Int {
+  buckets.sum(bucket => Int(bucket.timed_out))
+}
+
+// The fewest loads that can have finished by `time`, going by the buckets.
+pub spec fn fewest_by(buckets: [Bucket], time: Int) -> Int {
+  buckets.sum(bucket => if bucket.high <= time { Int(bucket.finished) } else { 0 })
+}
+
+// The most loads that can have finished by `time`, going by the buckets.
+pub spec fn most_by(buckets: [Bucket], time: Int) -> Int {
+  buckets.sum(
+    bucket => (if bucket.low <= time { Int(bucket.finished) } else { 0 })
+      + (if bucket.shortest_cutoff <= time { Int(bucket.timed_out) } else { 0 })
+  )
+}
+
+// The buckets count these loads exactly, and nothing that they say of their times is false.
+pub spec fn describes(buckets: [Bucket], loads: [Load]) -> Bool {
+  total(buckets) == loads.size
+    and total_timeouts(buckets) == loads.count(load => load.timed_out)
+    and every time: Int {
+      fewest_by(buckets, time) <= loads.count(load => not load.timed_out and load.time <= time)
+        and loads.count(load => load.time <= time) <= most_by(buckets, time)
+    }
+}
+
+// `whole` counts the loads of both `a` and `b`, and is no surer of their times than they are.
+spec fn covers(whole: [Bucket], a: [Bucket], b: [Bucket]) -> Bool {
+  total(whole) == total(a) + total(b)
+    and total_timeouts(whole) == total_timeouts(a) + total_timeouts(b)
+    and every time: Int {
+      fewest_by(whole, time) <= fewest_by(a, time) + fewest_by(b, time)
+        and most_by(a, time) + most_by(b, time) <= most_by(whole, time)
+    }
 }

@@ -1,0 +1,100 @@
+// The steps from what a histogram's buckets say to where a true percentile lies.
+part of percentiles
+
+spec fn total_finished(buckets: [Bucket]) -> Int { buckets.sum(bucket => Int(bucket.finished)) }
+
+// The bucket at `at` has the load of that rank among those that finished.
+spec fn has_finisher(buckets: [Bucket], at: Int, rank: Int) -> Bool {
+  0 <= at < buckets.size
+    and total_finished(buckets[..at]) < rank <= total_finished(buckets[..at + 1])
+}
+
+spec fn are_apart(buckets: [Bucket]) -> Bool {
+  (every bucket in buckets {
+    bucket.low <= bucket.high
+      and bucket.low <= bucket.shortest_cutoff
+      and (bucket.timed_out == 0 or bucket.shortest_cutoff <= bucket.high)
+  })
+    and every j in 0..buckets.size {
+      every i in 0..j { buckets[i].high < buckets[j].low }
+    }
+}
+
+proof fn buckets_are_apart(buckets: [Bucket], precision: Precision) {
+  require fits_grid(buckets, precision)
+
+  claim are_apart(buckets)
+
+  prove every j in 0..buckets.size {
+    every i in 0..j { buckets[i].high < buckets[j].low }
+  } by {
+    grid.cells_are_in_order(buckets[i].high, buckets[j].low, precision)
+  }
+}
+
+proof fn one_bucket_has_each_rank(buckets: [Bucket], rank: Int) {
+  claim every j in 0..buckets.size {
+    every i in 0..j {
+      not (has_finisher(buckets, i, rank) and has_finisher(buckets, j, rank))
+    }
+  } by {
+    prove total_finished(buckets[..i + 1]) <= total_finished(buckets[..j])
+  }
+}
+
+proof fn few_may_finish_before(buckets: [Bucket], at: Int) {
+  require are_apart(buckets), 0 <= at < buckets.size
+
+  claim every time: Int {
+    if time < buckets[at].low { most_by(buckets, time) <= total(buckets[..at]) }
+  }
+
+  claim every time: Int {
+    if buckets[at].timed_out > 0 and time < buckets[at].shortest_cutoff {
+      most_by(buckets, time) <= total(buckets[..at]) + buckets[at].finished
+    }
+  }
+}
+
+proof fn all_finish_by(buckets: [Bucket], at: Int) {
+  require are_apart(buckets), 0 <= at < buckets.size
+
+  claim every time: Int {
+    if time >= buckets[at].high {
+      fewest_by(buckets, time) >= total_finished(buckets[..at + 1])
+    }
+  }
+}
+
+proof fn true_count_is_bounded(loads: [Load], times: [Int], time: Int) {
+  require could_have_taken(loads, times)
+
+  claim loads.count(load => not load.timed_out and load.time <= time)
+    <= times.count(other => other <= time)
+  claim times.count(other => other <= time) <= loads.count(load => load.time <= time)
+
+  if loads.size > 0 {
+    true_count_is_bounded(loads[..loads.size - 1], times[..times.size - 1], time)
+  }
+}
+
+proof fn true_rank_is_bounded(
+  buckets: [Bucket],
+  loads: [Load],
+  times: [Int],
+  time: Int,
+  percentile: Int,
+  rank: Int,
+) {
+  require describes(buckets, loads)
+  require (rank - 1) * million < percentile * loads.size <= rank * million
+
+  claim if could_have_taken(loads, times) and is_percentile(time, times, percentile) {
+    fewest_by(buckets, time - 1) < rank <= most_by(buckets, time)
+  }
+
+  if could_have_taken(loads, times) {
+    true_count_is_bounded(loads, times, time)
+    true_count_is_bounded(loads, times, time - 1)
+  }
+}
