@@ -60,6 +60,15 @@ export fn Tracker.record_all(edit self, batch: [Measurement], edit verdicts: [Ve
 }
 
 fn Tracker.record(edit self, measurement: Measurement) -> Verdict {
+  claim (result == :accepted)
+    == (0 <= measurement.region < @shape.region_count
+      and measurement.nanoseconds >= 0
+      and -Int(@config.max_lateness) <= measurement.second - @now.seconds() <= @config.max_lead)
+  claim if result != :accepted { identical(self, old self) }
+
+  // No measurement, whatever its timestamp, moves the clock or closes a window.
+  claim identical(self, Tracker { ..old self, open_seconds: @open_seconds })
+
   if not 0 <= measurement.region < @shape.region_count { return :unknown_region }
   if measurement.nanoseconds < 0 { return :negative_time }
   if measurement.second < @first_open_second() { return :too_late }

@@ -44,6 +44,13 @@ ConfigError is Shown {
 // Checks the settings, and returns how many buckets each histogram may have. Every histogram that
 // could ever exist at once gets an equal share, so a busy one can't starve the others.
 pub fn Config.histogram_capacity(self) -> Capacity fails ConfigError {
+  claim succeeds
+    == (@region_count > 0
+      and @windows.size > 0
+      and @windows.all(window => window.is_valid())
+      and @peak_bytes(grid.coarsest_cell_count) <= @memory_limit)
+  claim if succeeds { @peak_bytes(result) <= @memory_limit }
+
   if @region_count == 0 { fail :no_regions }
   if @windows.is_empty() { fail :no_windows }
   if @windows.first_where(window => not window.is_valid()) is some(bad) { fail :bad_window(bad) }

@@ -34,6 +34,10 @@ pub proof fn cells_are_narrow(low: Nanoseconds, high: Nanoseconds, precision: Pr
   prove (1 << dropped_bits(low, precision)) - 1 <= (low >> precision) by bits
 }
 
+pub proof fn coarsest_cells_are_doublings(a: Nanoseconds, b: Nanoseconds) {
+  claim if a.bit_width() == b.bit_width() { cell_start(a, 0) == cell_start(b, 0) }
+}
+
 proof fn wider_is_longer(a: Nanoseconds, b: Nanoseconds) {
   claim if a.bit_width() < b.bit_width() { a < b }
 }
