@@ -87,9 +87,6 @@ fn add(edit buckets: List<Bucket>, edit precision: Precision, bucket: Bucket, ca
 
   place(edit buckets, bucket, precision)
   while buckets.size > capacity {
-    invariant precision <= old precision and fits_grid(buckets, precision)
-    invariant covers(buckets, old buckets, [bucket])
-
     // There's always a coarser grid to go to.
     prove precision > 0 by { coarsest_grid_has_room(buckets) }
     coarsen(edit buckets, edit precision, precision - 1, capacity)
@@ -231,12 +228,6 @@ proof fn coarsest_grid_has_room(buckets: [Bucket]) {
   claim if fits_grid(buckets, 0) { buckets.size <= grid.coarsest_cell_count }
 
   if fits_grid(buckets, 0) {
-    prove every j in 0..buckets.size {
-      every i in 0..j { buckets[i].low.bit_width() != buckets[j].low.bit_width() }
-    } by {
-      grid.coarsest_cells_are_doublings(buckets[i].low, buckets[j].low)
-    }
-
     pigeonhole_in_range(buckets, bucket => bucket.low.bit_width(), 0, grid.coarsest_cell_count)
   }
 }

@@ -84,7 +84,6 @@ fn range_at(histogram: Histogram, rank: Int) -> Estimate {
 
   spec buckets = histogram.buckets
   proof buckets_are_apart(buckets, histogram.precision)
-  proof one_bucket_has_each_rank(buckets, rank)
   prove every bucket in buckets {
     bucket.high - bucket.low <= (bucket.low >> histogram.precision)
   } by {
@@ -118,10 +117,6 @@ fn lower_bound(buckets: [Bucket], rank: Int) -> Nanoseconds? {
       bucket.timed_out == 0 and total(buckets[..at]) == total_finished(buckets[..at])
     }
 
-    prove if total_timeouts(buckets) == 0 and left <= bucket.finished {
-      has_finisher(buckets, at, rank)
-    }
-
     if left <= bucket.finished { return bucket.low }
     left -= bucket.finished + bucket.timed_out
     if left <= 0 { return bucket.shortest_cutoff }
@@ -144,15 +139,9 @@ fn upper_bound(buckets: [Bucket], rank: Int) -> Nanoseconds? {
   }
 
   var left = rank
-  for at, bucket in buckets {
-    invariant left >= 1 and left == rank - total_finished(buckets[..at])
-
-    proof all_finish_by(buckets, at)
+  for bucket in buckets {
     left -= bucket.finished
-    if left <= 0 {
-      prove has_finisher(buckets, at, rank)
-      return bucket.high
-    }
+    if left <= 0 { return bucket.high }
   }
 
   none

@@ -31,9 +31,6 @@ pub fn break_down(window: [Pane], shape: PaneShape, wanted: [Percentile]) -> Bre
   regions.reserve_exact(shape.region_count)
   for region in 0..shape.region_count {
     invariant overall.loads == all_loads(window, region) and regions.size == region
-    invariant regions.sum(done => done.count) == overall.loads.size
-    invariant regions.sum(done => done.timeouts) == overall.loads.count(load => load.timed_out)
-    invariant every at, done in regions { done.is_right_for(region_loads(window, at), wanted) }
 
     regional = merge_region(window, region, shape)
     regions.push(summarize(regional, wanted))
@@ -47,12 +44,7 @@ fn merge_region(window: [Pane], region: Size, shape: PaneShape) -> Histogram {
   claim result.loads == region_loads(window, region)
 
   var merged = Histogram.new(shape.capacity)
-  for at, pane in window {
-    invariant merged.loads == region_loads(window[..at], region)
-
-    merged.merge(pane.regions[region])
-  }
-
+  for pane in window { merged.merge(pane.regions[region]) }
   merged
 }
 

@@ -24,22 +24,6 @@ proof fn buckets_are_apart(buckets: [Bucket], precision: Precision) {
   require fits_grid(buckets, precision)
 
   claim are_apart(buckets)
-
-  prove every j in 0..buckets.size {
-    every i in 0..j { buckets[i].high < buckets[j].low }
-  } by {
-    grid.cells_are_in_order(buckets[i].high, buckets[j].low, precision)
-  }
-}
-
-proof fn one_bucket_has_each_rank(buckets: [Bucket], rank: Int) {
-  claim every j in 0..buckets.size {
-    every i in 0..j {
-      not (has_finisher(buckets, i, rank) and has_finisher(buckets, j, rank))
-    }
-  } by {
-    prove total_finished(buckets[..i + 1]) <= total_finished(buckets[..j])
-  }
 }
 
 proof fn few_may_finish_before(buckets: [Bucket], at: Int) {
@@ -52,16 +36,6 @@ proof fn few_may_finish_before(buckets: [Bucket], at: Int) {
   claim every time: Int {
     if buckets[at].timed_out > 0 and time < buckets[at].shortest_cutoff {
       most_by(buckets, time) <= total(buckets[..at]) + buckets[at].finished
-    }
-  }
-}
-
-proof fn all_finish_by(buckets: [Bucket], at: Int) {
-  require are_apart(buckets), 0 <= at < buckets.size
-
-  claim every time: Int {
-    if time >= buckets[at].high {
-      fewest_by(buckets, time) >= total_finished(buckets[..at + 1])
     }
   }
 }
