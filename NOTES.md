@@ -14,3 +14,11 @@
 4. A window with too few measurements for a percentile says so, and one with enough gives a range.
 5. An accepted measurement is counted once in each window that covers its timestamp, and in no other. A refused one is counted nowhere, and the caller is told why.
 6. Memory stays within the limit that I set, however long the stream runs, and no measurement is dropped to keep it there.
+
+## Other rules
+- Timestamps count in whole seconds, rounded down. Load times are kept to the nanosecond.
+- Windows end on multiples of their step in Unix time, and close `MaxLateness` after they end.
+- An empty window is reported too. Empty ones in a row that close in one call share a report, whose `WindowCount` says how many there were.
+- A report is marked partial if its window began before the tracker did, or was closed early by `Finish`.
+- `Finish` stops once every accepted measurement has been in one report of each window. It doesn't slide the windows on until they're empty.
+- The clock never moves back. After a wrong jump forward, measurements are refused as too late until time catches up, or the caller makes a new tracker. A clock outside the years 1970 to 9999 is refused.
