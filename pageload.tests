@@ -42,6 +42,21 @@ test "a closing window yields ranges, open ranges and too few" {
       == [:between(Bounds { low: 200, high: 200 }), :at_least(900), :too_few(100)]
 }
 
+test "each of many regions gets its own loads" {
+  var tracker = Tracker.new(Config { ..minutes, region_count: 300, memory_limit: 1 << 24 }, at(630))
+  for region in 0..300 {
+    load = Measurement { second: 630, region, nanoseconds: 1000 + region }
+    for _ in 0..2 + region % 7 { expect tracker.record(load) == :accepted }
+  }
+
+  [report] = tracker.reports_at(665) else panic("one window has closed")
+  expect report.breakdown.regions.size == 300
+  for region, summary in report.breakdown.regions {
+    expect summary.count == 2 + region % 7
+    expect summary.estimates[0] == :between(Bounds { low: 1000 + region, high: 1000 + region })
+  }
+}
+
 test "a bad measurement is refused with the reason, and isn't counted" {
   var tracker = Tracker.new(minutes, at(630))
   expect tracker.record(Measurement { ..load_at(630), region: each(-1, 2) }) == :unknown_region

@@ -25,6 +25,27 @@ pub fn expect_right_estimate(estimate: Estimate, loads: [Load], per_million: Int
   }
 }
 
+// Returns the least error, from 1/128 up, at which the loads fit in so many buckets. At 1/n, the
+// times in a bucket are those that have the same quotient below 2n after the same halvings.
+pub fn least_error(loads: [Load], buckets: Int) -> F64 {
+  for parts in [128, 64, 32, 16, 8, 4, 2] {
+    var cells = Set<(Int, Int)>()
+    for load in loads {
+      var quotient = Int(load.time), halvings = 0
+      while quotient >= 2 * parts {
+        quotient /= 2
+        halvings += 1
+      }
+
+      cells.add((quotient, halvings))
+    }
+
+    if cells.size <= buckets { return 1.0 / F64(parts) }
+  }
+
+  1.0
+}
+
 fn is_enough(count: Int, per_million: Int) -> Bool {
   count * per_million >= 1_000_000 and count * (1_000_000 - per_million) >= 1_000_000
 }

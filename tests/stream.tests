@@ -4,20 +4,21 @@ import random
 import ../pageload { Measurement, Report, Tracker, Verdict }
 import ../src/config { Config, Window }
 import ../src/histogram { Load }
-import ../src/reference { expect_right_estimate }
+import ../src/reference { expect_right_estimate, least_error }
 import ../src/samples { scattered_loads }
 import ../src/summary { Summary }
 
 type Few = u32 where it <= 3
 type Event = burst(u32) | trickle(u32) | tick | jump(u8) | step_back(Few)
 
-data Settings { lateness: Few, lead: Few, extra_seconds: Few, extra_steps: Few }
+data Settings { extra_regions: Few, lateness: Few, lead: Few, extra_seconds: Few, extra_steps: Few }
 
-// The memory limit is the smallest that's allowed, so that buckets are often combined.
+// The memory limit is the smallest that's allowed, so each histogram has 64 buckets, and they're
+// often combined.
 fn Settings.config(self) -> Config {
   step = 1 + @extra_seconds
   var made = Config {
-    region_count: 2,
+    region_count: 1 + @extra_regions,
     windows: [Window { length: step * (1 + @extra_steps), step }, Window { length: 5, step: 5 }],
     percentiles: [100_000, 500_000, 990_000],
     max_lateness: @lateness,
@@ -59,21 +60,31 @@ test "each report is right for what was accepted" (settings: Settings, start: u8
   }
 }
 
-// The timestamps reach one second past each end of what's allowed.
+// The timestamps and the regions reach one past each end of what's allowed.
 fn History.push(edit self, edit tracker: Tracker, seed: u32, size: Size) {
   (earliest, latest) = (@now - @config.max_lateness, @now + @config.max_lead)
+  regions = Int(@config.region_count)
   var rng = random.new(u64(seed) + 1)
   batch = scattered_loads(seed, size).map(load => Measurement {
     second: earliest - 1 + rng.below(latest - earliest + 3),
-    region: rng.below(2),
-    nanoseconds: load.time,
+    region: if rng.below(20) == 0 { [-1, regions][rng.below(2)] } else { rng.below(regions) },
+    nanoseconds: if rng.below(50) == 0 { -1 } else { load.time },
     timed_out: load.timed_out,
   })
 
   var verdicts = List.filled(size, Verdict.unknown_region)
   tracker.record_all(batch, edit verdicts)
   for at, measurement in batch {
-    expect (verdicts[at] == :accepted) == (earliest <= measurement.second <= latest)
+    is_known = 0 <= measurement.region < regions
+    expect match verdicts[at] {
+      :accepted =>
+        is_known and measurement.nanoseconds >= 0 and earliest <= measurement.second <= latest
+      :unknown_region => not is_known
+      :negative_time => measurement.nanoseconds < 0
+      :too_late => measurement.second < earliest
+      :too_early => measurement.second > latest
+    }
+
     if verdicts[at] == :accepted { @accepted.push(measurement) }
   }
 }
@@ -105,7 +116,7 @@ fn History.expect_right_report(self, report: Report) {
   inside = @accepted.filter(measurement => report.start <= measurement.second < report.end)
   expect report.window_count == 1 or inside.is_empty()
   expect report.is_partial == (report.start < @started or report.end > @now - @config.max_lateness)
-  expect report.breakdown.regions.size == 2
+  expect report.breakdown.regions.size == @config.region_count
 
   @expect_right_summary(report.breakdown.overall, inside)
   for region, regional in report.breakdown.regions {
@@ -116,6 +127,7 @@ fn History.expect_right_report(self, report: Report) {
 fn History.expect_right_summary(self, summary: Summary, measurements: [Measurement]) {
   loads = measurements.map(each => Load { time: each.nanoseconds, timed_out: each.timed_out })
   expect summary.count == loads.size and summary.timeouts == loads.count(load => load.timed_out)
+  expect summary.relative_error == least_error(loads, 64)
   for at, percentile in @config.percentiles {
     expect_right_estimate(summary.estimates[at], loads, percentile, summary.relative_error)
   }
