@@ -56,6 +56,7 @@ func smallestLimit(t *testing.T, config Config) (limit int64) {
 // that stops any call that would take it past hardLimit.
 func fillUp(t *testing.T, config Config, hardLimit int64) error {
 	tracker := startAtNoon(t, config)
+	defer tracker.Close()
 	setSize(&tracker.state.heap.limit, hardLimit)
 	random := rand.New(rand.NewPCG(1, 1))
 	for second := range 300 {
@@ -98,7 +99,62 @@ func TestMemoryStaysWithinTheLimit(t *testing.T) {
 	}
 }
 
-// This also shows that the test above would notice a tracker that went over its limit.
+// What each region, window, step and second costs besides its buckets only shows when there are many
+// of them, and few buckets. A count just past a power of two leaves the most spare room in a list.
+func TestMemoryStaysWithinTheLimitAsEachSettingGrows(t *testing.T) {
+	for name, grow := range map[string]func(*Config, int){
+		"regions":     func(c *Config, n int) { c.Regions = newsroom(n, 0).Regions },
+		"windows":     func(c *Config, n int) { c.Windows = slices.Repeat(c.Windows, n) },
+		"steps":       func(c *Config, n int) { c.Windows[0].Length *= time.Duration(n) },
+		"late":        func(c *Config, n int) { c.MaxLateness = time.Duration(n) * time.Second },
+		"ahead":       func(c *Config, n int) { c.MaxLead = time.Duration(n) * time.Second },
+		"percentiles": func(c *Config, n int) { c.Percentiles = slices.Repeat(c.Percentiles, n) },
+	} {
+		for _, n := range []int{1, 2, 3, 5, 17, 65, 257, 1025} {
+			config := Config{Regions: []string{"eu"}, Windows: []Window{{time.Second, time.Second}}, Percentiles: []float64{50}}
+			grow(&config, n)
+			config.MemoryLimit = smallestLimit(t, config)
+			if err := fillEveryHistogram(t, config); err != nil {
+				t.Errorf("%d %s, in %d bytes: %v", n, name, config.MemoryLimit, err)
+			}
+		}
+	}
+}
+
+// fillEveryHistogram has every histogram that the settings allow exist at once, in a heap that's capped
+// at their limit. A histogram gets all of its room with its first load, so most need only one.
+func fillEveryHistogram(t *testing.T, config Config) error {
+	tracker := startAtNoon(t, config)
+	defer tracker.Close()
+	setSize(&tracker.state.heap.limit, config.MemoryLimit)
+
+	var batch []Measurement
+	now, length := noon, config.Windows[0].Length
+	for at := now.Add(-config.MaxLateness); at.Before(now.Add(config.MaxLead + length)); at = at.Add(time.Second) {
+		batch = append(batch, Measurement{Region: config.Regions[0], At: at})
+	}
+	for i := range 100 { // These have to be combined as they're recorded, and again as they're merged.
+		batch = append(batch, Measurement{Region: config.Regions[0], At: batch[0].At, LoadTime: time.Duration(1000 + 50*i)})
+	}
+	for len(batch) > 0 {
+		refusals, err := tracker.RecordAll(batch)
+		if err != nil {
+			return err
+		}
+		var tooEarly []Measurement
+		for _, refusal := range refusals {
+			tooEarly = append(tooEarly, batch[refusal.Index])
+		}
+		batch, now = tooEarly, now.Add(time.Second)
+		if _, err := tracker.Advance(now); err != nil {
+			return err
+		}
+	}
+	_, err := tracker.Finish()
+	return err
+}
+
+// This also shows that the tests above would notice a tracker that went over its limit.
 func TestRunningOutOfMemoryClosesTheTrackerAndNotTheProgram(t *testing.T) {
 	if err := fillUp(t, newsroom(4, 1<<20), 1<<19); !errors.Is(err, ErrClosed) {
 		t.Errorf("got %v", err)

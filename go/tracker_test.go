@@ -43,7 +43,7 @@ func TestBadSettingsAreExplained(t *testing.T) {
 		"percentile 100 ":      func(c *Config) { c.Percentiles[0] = 100 },
 		"percentile NaN ":      func(c *Config) { c.Percentiles[0] = math.NaN() },
 		"percentile 50.00001 ": func(c *Config) { c.Percentiles[0] = 50.00001 },
-		"at least 36280 bytes": func(c *Config) { c.MemoryLimit = 0 },
+		"at least 36536 bytes": func(c *Config) { c.MemoryLimit = 0 },
 	} {
 		config := minutes()
 		spoil(&config)

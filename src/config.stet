@@ -69,6 +69,7 @@ const bucket_bytes = 40
 // These are generous, to cover the allocator's overhead and the spare room in lists. The Go tests
 // check them against what's really allocated.
 const histogram_overhead = 256
+const window_overhead = 256
 const estimate_bytes = 64
 const tracker_overhead = 4096
 
@@ -76,7 +77,10 @@ const tracker_overhead = 4096
 fn Config.peak_bytes(self, capacity: Capacity) -> i128 {
   histogram_bytes = i128(histogram_overhead + (capacity + 1) * bucket_bytes)
   estimates = (i128(@region_count) + 1) * i128(@percentiles.size + 2)
-  tracker_overhead + @most_histograms() * histogram_bytes + estimates * estimate_bytes
+  tracker_overhead
+    + i128(@windows.size) * window_overhead
+    + @most_histograms() * histogram_bytes
+    + estimates * estimate_bytes
 }
 
 // Besides those in panes, a report needs two histograms, and coarsening needs one.

@@ -22,8 +22,8 @@ test "a window has to be one or more whole steps" {
 }
 
 test "a limit that's too small is refused with the smallest that would do" {
-  expect capacity_within(each(Int.min_value(), 0, 185_303)) fails :too_little_memory(185_304)
-  expect capacity_within(185_304) == 64
+  expect capacity_within(each(Int.min_value(), 0, 185_815)) fails :too_little_memory(185_816)
+  expect capacity_within(185_816) == 64
 }
 
 test "histograms get as many buckets as the limit allows, until they have no use for more" {
