@@ -41,6 +41,19 @@ func TestEveryFieldOfAReportReachesGo(t *testing.T) {
 	}
 }
 
+func TestChangingAConfigAfterwardDoesNotRelabelReports(t *testing.T) {
+	config := minutes()
+	tracker := startAtNoon(t, config)
+	tracker.Record(Measurement{Region: "eu", At: noon})
+	config.Regions[0], config.Windows[0], config.Percentiles[0] = "moon", Window{}, 1
+
+	reports, err := tracker.Finish()
+	if err != nil || len(reports) != 1 || reports[0].Regions["eu"].Count != 1 ||
+		reports[0].Window != minutes().Windows[0] || reports[0].Overall.Estimates[0].Percentile != 50 {
+		t.Errorf("got %+v and %v", reports, err)
+	}
+}
+
 func TestAnAbsurdClockIsRefusedAndHarmsNothing(t *testing.T) {
 	tracker := startAtNoon(t, minutes())
 	for _, now := range []time.Time{{}, time.Unix(noon.UnixMilli(), 0)} {

@@ -201,6 +201,39 @@ func TestAnHourOfABigStoryAgreesWithSorting(t *testing.T) {
 	}
 }
 
+func TestAThousandRegionsKeepTheirOwnLoads(t *testing.T) {
+	config := newsroom(1000, 64<<20)
+	tracker := startAtNoon(t, config)
+	var batch []Measurement
+	for i, region := range config.Regions {
+		load := Measurement{Region: region, At: noon, LoadTime: time.Duration(i), TimedOut: true}
+		batch = append(batch, slices.Repeat([]Measurement{load}, 2+i)...)
+	}
+	if refusals, err := tracker.RecordAll(batch); refusals != nil || err != nil {
+		t.Fatal(refusals, err)
+	}
+
+	reports, err := tracker.Finish()
+	if err != nil {
+		t.Fatal(err)
+	}
+	reports = slices.DeleteFunc(reports, func(r Report) bool { return !r.End.After(noon) })
+	if len(reports) != len(config.Windows) {
+		t.Fatalf("got %d reports, want one for each window", len(reports))
+	}
+	for _, report := range reports {
+		if all := int64(len(batch)); report.Overall.Count != all || report.Overall.Timeouts != all {
+			t.Errorf("got %+v, want %d timeouts", report.Overall, all)
+		}
+		for i, region := range config.Regions {
+			got, median := report.Regions[region], Estimate{Percentile: 50, Kind: AtLeast, Low: time.Duration(i), High: Unbounded}
+			if got.Count != int64(2+i) || got.Timeouts != got.Count || got.Estimates[0] != median {
+				t.Fatalf("%s: got %+v, want %d timeouts and %v", region, got, 2+i, median)
+			}
+		}
+	}
+}
+
 // Each pass is one second of 100,000 loads from 20 regions, along with the windows that it closes.
 func BenchmarkBusySecond(b *testing.B) {
 	const loads = 100_000

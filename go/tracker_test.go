@@ -39,6 +39,7 @@ func TestBadSettingsAreExplained(t *testing.T) {
 		"whole steps of 0s":    func(c *Config) { c.Windows[0].Step = 0 },
 		"1.5s isn't a whole":   func(c *Config) { c.MaxLead = 1500 * time.Millisecond },
 		"-1s isn't a whole":    func(c *Config) { c.MaxLateness = -time.Second },
+		"1193046h28m16s isn't": func(c *Config) { c.Windows[0].Length = (1 << 32) * time.Second },
 		"percentile 0 ":        func(c *Config) { c.Percentiles[0] = 0 },
 		"percentile 100 ":      func(c *Config) { c.Percentiles[0] = 100 },
 		"percentile NaN ":      func(c *Config) { c.Percentiles[0] = math.NaN() },
@@ -66,6 +67,35 @@ func TestABadMeasurementDoesNotSpoilItsBatch(t *testing.T) {
 	want := []Refusal{{1, ErrUnknownRegion}, {2, ErrNegativeTime}, {3, ErrTooLate}, {4, ErrTooLate}, {6, ErrTooEarly}}
 	if err != nil || !slices.Equal(refusals, want) {
 		t.Errorf("got %v and %v, want %v", refusals, err, want)
+	}
+}
+
+func TestRecordGivesTheReasonForARefusal(t *testing.T) {
+	tracker := startAtNoon(t, minutes())
+	for want, load := range map[error]Measurement{
+		nil:              {Region: "eu", At: noon},
+		ErrUnknownRegion: {Region: "EU", At: noon},
+		ErrNegativeTime:  {Region: "eu", At: noon, LoadTime: math.MinInt64},
+		ErrTooLate:       {Region: "eu", At: noon.Add(-(1 << 32) * time.Second)},
+		ErrTooEarly:      {Region: "eu", At: noon.Add((1 << 32) * time.Second)},
+	} {
+		if err := tracker.Record(load); err != want {
+			t.Errorf("got %v, want %v", err, want)
+		}
+	}
+}
+
+func TestTheClockMayReadFrom1970To9999(t *testing.T) {
+	first, tooFar := time.Unix(0, 0), time.Date(10000, 1, 1, 0, 0, 0, 0, time.UTC)
+	for now, isAllowed := range map[time.Time]bool{first.Add(-1): false, first: true, tooFar.Add(-1): true, tooFar: false} {
+		tracker, err := New(minutes(), now)
+		if err == nil {
+			err = tracker.Record(Measurement{Region: "eu", At: now})
+			tracker.Close()
+		}
+		if (err == nil) != isAllowed {
+			t.Errorf("%v: got %v", now, err)
+		}
 	}
 }
 

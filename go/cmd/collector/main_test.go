@@ -1,6 +1,7 @@
 package main
 
 import (
+	"bufio"
 	"context"
 	"io"
 	"net"
@@ -62,6 +63,31 @@ func TestPostedLoadsArePrintedOnShutdown(t *testing.T) {
 `
 	if _, table, _ := strings.Cut(out.String(), " (partial)"); table != want {
 		t.Errorf("got\n%swant%s", &out, want)
+	}
+}
+
+func TestWindowsArePrintedAsTheClockClosesThem(t *testing.T) {
+	listener, err := net.Listen("tcp", "127.0.0.1:0")
+	if err != nil {
+		t.Fatal(err)
+	}
+	config := testConfig
+	config.Windows, config.MaxLateness = []pageload.Window{{Length: time.Second, Step: time.Second}}, 0
+	ctx, stop := context.WithTimeout(t.Context(), time.Minute)
+	defer stop()
+	printed, out := io.Pipe()
+	go func() { out.CloseWithError(run(ctx, config, listener, out)) }()
+
+	sawWholeWindow := false
+	lines := bufio.NewScanner(printed)
+	for lines.Scan() {
+		if ctx.Err() == nil && strings.Contains(lines.Text(), "Z to ") && strings.HasSuffix(lines.Text(), "Z") {
+			sawWholeWindow = true
+			stop()
+		}
+	}
+	if !sawWholeWindow || lines.Err() != nil {
+		t.Errorf("want a whole window before the shutdown, and got %v and %v", sawWholeWindow, lines.Err())
 	}
 }
 
