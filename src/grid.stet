@@ -33,4 +33,8 @@ fn dropped_bits(time: Nanoseconds, precision: Precision) -> BitCount {
 fn clear_low_bits(time: Nanoseconds, count: BitCount) -> Nanoseconds { (time >> count) << count }
 
 // Returns the most that two times in one cell can differ by, as a fraction of the shorter.
-pub fn relative_error(precision: Precision) -> F64 { 1.0 / F64(1 << precision) }
+pub fn relative_error(precision: Precision) -> F64 {
+  claim result * F64(1 << precision) == 1.0
+
+  1.0 / F64(1 << precision)
+}

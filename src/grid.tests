@@ -8,7 +8,10 @@ test cell_start {
   1024, 2 => 1024
 }
 
-expect relative_error(0) == 1.0 and relative_error(finest) < 0.01
+expect List.filled_by(8, precision => 1.0 / relative_error(precision))
+  == [1.0, 2.0, 4.0, 8.0, 16.0, 32.0, 64.0, 128.0]
+
+expect relative_error(finest) < 0.01
 
 fn count_cells(precision: Precision) -> Int {
   var cells = 0, time = Int.max_value()

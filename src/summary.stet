@@ -59,13 +59,14 @@ fn summarize(histogram: Histogram, wanted: [Percentile]) -> Summary {
   }
 }
 
+// The stated error is held against the ranges' widths, and not against the code that works it out.
 spec fn Summary.is_right_for(self, loads: [Load], wanted: [Percentile]) -> Bool {
   @count == loads.size
     and @timeouts == loads.count(load => load.timed_out)
     and @estimates.size == wanted.size
     and (every at, percentile in wanted { @estimates[at].is_right_for(loads, percentile) })
     and any precision: Precision {
-      identical(@relative_error, grid.relative_error(precision))
+      @relative_error * F64(1 << precision) == 1.0
         and (@timeouts > 0 or every range in @estimates { range.is_within(precision) })
     }
 }
