@@ -1,21 +1,10 @@
 // Summarizes an endless stream of page load times as rolling percentiles, in fixed memory.
 // go/ has the package that Go programs import.
 import ./src/config { Config, ConfigError }
-import ./src/histogram { Load }
+import ./src/measurements { Measurement }
 import ./src/panes { Pane, PaneShape, find_or_insert }
 import ./src/series { Series }
 import ./src/summary { Breakdown }
-
-// The fields may hold anything, since they come from readers' browsers. A bad measurement is
-// refused by itself, and doesn't spoil its batch.
-pub data Measurement {
-  // When the load finished or was given up on, in Unix time.
-  second: Int,
-  region: Int,
-  // How long it took, or its cutoff if it timed out.
-  nanoseconds: Int,
-  timed_out: Bool = false,
-}
 
 pub type Verdict = accepted | unknown_region | negative_time | too_late | too_early
 
@@ -74,9 +63,8 @@ fn Tracker.record(edit self, measurement: Measurement) -> Verdict {
   if measurement.second < @first_open_second() { return :too_late }
   if measurement.second > @now.seconds() + @config.max_lead { return :too_early }
 
-  load = Load { time: measurement.nanoseconds, timed_out: measurement.timed_out }
   at = find_or_insert(edit @open_seconds, measurement.second, @shape)
-  @open_seconds[at].regions[measurement.region].record(load)
+  @open_seconds[at].record(measurement)
   :accepted
 }
 

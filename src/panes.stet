@@ -1,23 +1,55 @@
 // A pane holds each region's loads for one stretch of time: a second, or one step of a window.
-import ./histogram { Capacity, Histogram }
+import ./histogram { Capacity, Histogram, Load }
+import ./measurements { Measurement, in_region, loads_of }
 
 // Regions are numbered from 0.
-pub data Pane { start: Int, regions: List<Histogram> }
+pub type Pane {
+  pub readonly start: Int,
+  pub readonly regions: List<Histogram>,
+  // Every measurement that was recorded or merged in.
+  pub readonly measurements: ProofOnly<List<Measurement>> = proof_only([]),
+}
+  // Each measurement is in its own region's histogram, and in no other.
+  claim every measurement in @measurements { 0 <= measurement.region < @regions.size }
+  claim every region, histogram in @regions {
+    histogram.loads == loads_of(in_region(@measurements, region))
+  }
 
 // What all of a tracker's panes have in common.
 pub data PaneShape { region_count: Size, capacity: Capacity }
 
 pub fn Pane.new(start: Int, shape: PaneShape) -> Pane {
+  claim result.start == start and result.has_shape(shape) and result.measurements.size == 0
+
   var regions = List<Histogram>()
   regions.reserve_exact(shape.region_count)
   for _ in 0..shape.region_count { regions.push(Histogram.new(shape.capacity)) }
   Pane { start, regions }
 }
 
+pub fn Pane.record(edit self, measurement: Measurement) {
+  require 0 <= measurement.region < @regions.size, measurement.nanoseconds >= 0
+
+  claim @measurements == old @measurements + [measurement] and @start == old @start
+  claim every shape: PaneShape {
+    if (old self).has_shape(shape) { @has_shape(shape) }
+  }
+
+  load = Load { time: measurement.nanoseconds, timed_out: measurement.timed_out }
+  @regions[measurement.region].record(load)
+  @measurements = proof_only(@measurements + [measurement])
+}
+
 pub fn Pane.merge(edit self, other: Pane) {
   require other.regions.size == @regions.size
 
+  claim @measurements == old @measurements + other.measurements and @start == old @start
+  claim every shape: PaneShape {
+    if (old self).has_shape(shape) { @has_shape(shape) }
+  }
+
   for region, loads in other.regions { @regions[region].merge(loads) }
+  @measurements = proof_only(@measurements + other.measurements)
 }
 
 // Returns the position of the pane that begins at `start`, in a list that's in order of time. Panes
@@ -27,3 +59,14 @@ pub fn find_or_insert(edit panes: List<Pane>, start: Int, shape: PaneShape) -> S
   if at == panes.size or panes[at].start != start { panes.insert(at, Pane.new(start, shape)) }
   at
 }
+
+pub spec fn Pane.has_shape(self, shape: PaneShape) -> Bool {
+  @regions.size == shape.region_count
+    and every histogram in @regions { histogram.capacity == shape.capacity }
+}
+
+pub spec fn have_shape(panes: [Pane], shape: PaneShape) -> Bool {
+  every pane in panes { pane.has_shape(shape) }
+}
+
+pub spec fn held_by(panes: [Pane]) -> [Measurement] { panes.flat_map(pane => pane.measurements) }

@@ -1,5 +1,3 @@
-import ./histogram { Load }
-
 const two_regions = PaneShape { region_count: 2, capacity: 64 }
 
 test "panes stay in order, with one for each start" {
@@ -14,7 +12,7 @@ test "panes stay in order, with one for each start" {
 
 test "merging keeps the regions apart" {
   var minute = Pane.new(0, two_regions), second = Pane.new(7, two_regions)
-  second.regions[1].record(Load { time: 300 })
+  second.record(Measurement { second: 7, region: 1, nanoseconds: 300 })
   minute.merge(second)
   minute.merge(second)
   expect minute.regions.map(loads => loads.count()) == [0, 2]

@@ -1,10 +1,10 @@
-import ./histogram { Load }
+import ./measurements { Measurement }
 
 const one_region = PaneShape { region_count: 1, capacity: 64 }
 
 fn Series.add_load_at(edit self, start: Int) {
   var second = Pane.new(start, one_region)
-  second.regions[0].record(Load { time: 100 })
+  second.record(Measurement { second: start, region: 0, nanoseconds: 100 })
   @roll_in(second, one_region)
 }
 

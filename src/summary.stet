@@ -1,7 +1,10 @@
 // Sums up a window's panes, for each region and for all of them together.
+part proofs/summary
+
 import ./grid { Precision }
 import ./histogram { Histogram, Load }
-import ./panes { Pane, PaneShape }
+import ./measurements { Measurement, in_region, loads_of }
+import ./panes { Pane, PaneShape, have_shape, held_by }
 import ./percentiles { Estimate, Percentile, estimate }
 
 pub data Summary {
@@ -21,30 +24,43 @@ pub data Breakdown { overall: Summary, regions: List<Summary> }
 pub fn break_down(window: [Pane], shape: PaneShape, wanted: [Percentile]) -> Breakdown {
   claim result.regions.sum(region => region.count) == result.overall.count
   claim result.regions.sum(region => region.timeouts) == result.overall.timeouts
-  claim result.overall.is_right_for(all_loads(window, shape.region_count), wanted)
-  claim result.regions.size == shape.region_count
-  claim every region, regional in result.regions {
-    regional.is_right_for(region_loads(window, region), wanted)
+  claim if have_shape(window, shape) {
+    result.is_right_for(held_by(window), shape.region_count, wanted)
   }
 
+  spec held = held_by(window)
   var overall = Histogram.new(shape.capacity), regions = List<Summary>()
   regions.reserve_exact(shape.region_count)
   for region in 0..shape.region_count {
-    invariant overall.loads == all_loads(window, region) and regions.size == region
+    invariant overall.loads == loads_by_region(held, region) and regions.size == region
+    invariant regions.sum(each => each.count) == overall.loads.size
+    invariant regions.sum(each => each.timeouts) == overall.loads.count(load => load.timed_out)
 
     regional = merge_region(window, region, shape)
     regions.push(summarize(regional, wanted))
     overall.merge(regional)
   }
 
-  Breakdown { overall: summarize(overall, wanted), regions }
+  breakdown = Breakdown { overall: summarize(overall, wanted), regions }
+  prove if have_shape(window, shape) { breakdown.overall.is_right_for(loads_of(held), wanted) } by {
+    regions_are_known(window, shape)
+    regions_leave_none_out(held, shape.region_count)
+    summary_ignores_order(breakdown.overall, overall.loads, loads_of(held), wanted)
+  }
+
+  breakdown
 }
 
 fn merge_region(window: [Pane], region: Size, shape: PaneShape) -> Histogram {
-  claim result.loads == region_loads(window, region)
+  claim result.loads == loads_of(in_region(held_by(window), region))
 
   var merged = Histogram.new(shape.capacity)
-  for pane in window { merged.merge(pane.regions[region]) }
+  for at, pane in window {
+    invariant merged.loads == loads_of(in_region(held_by(window[..at]), region))
+
+    merged.merge(pane.regions[region])
+  }
+
   merged
 }
 
@@ -59,6 +75,21 @@ fn summarize(histogram: Histogram, wanted: [Percentile]) -> Summary {
   }
 }
 
+pub spec fn Breakdown.is_right_for(
+  self,
+  measurements: [Measurement],
+  region_count: Int,
+  wanted: [Percentile],
+) -> Bool {
+  @regions.size == region_count
+    and @regions.sum(region => region.count) == @overall.count
+    and @regions.sum(region => region.timeouts) == @overall.timeouts
+    and @overall.is_right_for(loads_of(measurements), wanted)
+    and every region, regional in @regions {
+      regional.is_right_for(loads_of(in_region(measurements, region)), wanted)
+    }
+}
+
 // The stated error is held against the ranges' widths, and not against the code that works it out.
 spec fn Summary.is_right_for(self, loads: [Load], wanted: [Percentile]) -> Bool {
   @count == loads.size
@@ -69,15 +100,4 @@ spec fn Summary.is_right_for(self, loads: [Load], wanted: [Percentile]) -> Bool 
       @relative_error * F64(1 << precision) == 1.0
         and (@timeouts > 0 or every range in @estimates { range.is_within(precision) })
     }
-}
-
-spec fn region_loads(window: [Pane], region: Int) -> [Load] {
-  last = window.last() else return []
-  earlier = region_loads(window[..window.size - 1], region)
-  if 0 <= region < last.regions.size { earlier + last.regions[region].loads } else { earlier }
-}
-
-spec fn all_loads(window: [Pane], region_count: Int) -> [Load] {
-  if region_count <= 0 { return [] }
-  all_loads(window, region_count - 1) + region_loads(window, region_count - 1)
 }

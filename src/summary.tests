@@ -1,4 +1,3 @@
-import ./histogram { Load }
 import ./percentiles { Bounds }
 
 const three_regions = PaneShape { region_count: 3, capacity: 64 }
@@ -6,8 +5,8 @@ const median = 500_000
 
 test "regions that each have too few loads can have enough together" {
   var first = Pane.new(0, three_regions), second = Pane.new(1, three_regions)
-  first.regions[0].record(Load { time: 100 })
-  second.regions[2].record(Load { time: 900, timed_out: true })
+  first.record(Measurement { second: 0, region: 0, nanoseconds: 100 })
+  second.record(Measurement { second: 1, region: 2, nanoseconds: 900, timed_out: true })
 
   breakdown = break_down([first, second], three_regions, [median])
   expect breakdown.regions.map(each => (each.count, each.timeouts)) == [(1, 0), (0, 0), (1, 1)]
@@ -22,8 +21,11 @@ test "regions that each have too few loads can have enough together" {
 
 test "a region that runs out of buckets costs the others no precision" {
   var pane = Pane.new(0, three_regions)
-  for time in 128..384 { pane.regions[0].record(Load { time }) }
-  pane.regions[1].record(Load { time: 200 })
+  for time in 128..384 {
+    pane.record(Measurement { second: 0, region: 0, nanoseconds: time })
+  }
+
+  pane.record(Measurement { second: 0, region: 1, nanoseconds: 200 })
 
   breakdown = break_down([pane], three_regions, [median])
   expect breakdown.regions.map(region => 1.0 / region.relative_error) == [32.0, 128.0, 128.0]

@@ -1,9 +1,10 @@
 // Runs generated streams through a tracker, and checks every report against a list of all the
 // measurements that it should have accepted.
 import random
-import ../pageload { Measurement, Report, Tracker, Verdict }
+import ../pageload { Report, Tracker, Verdict }
 import ../src/config { Config, Window }
 import ../src/histogram { Load }
+import ../src/measurements { Measurement }
 import ../src/reference { expect_right_estimate, least_error }
 import ../src/samples { scattered_loads }
 import ../src/summary { Summary }

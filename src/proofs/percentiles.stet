@@ -72,3 +72,42 @@ proof fn true_rank_is_bounded(
     true_count_is_bounded(loads, times, time - 1)
   }
 }
+
+pub proof fn estimate_ignores_order(range: Estimate, a: [Load], b: [Load], percentile: Int) {
+  require range.is_right_for(a, percentile), is_permutation(a, b)
+
+  claim range.is_right_for(b, percentile)
+
+  prove every times: [Int] {
+    every time: Int {
+      if could_have_taken(b, times) and is_percentile(time, times, percentile) {
+        range.allows(time)
+      }
+    }
+  } by {
+    reordering_keeps_times(a, b, times)
+    prove is_percentile(time, reordered(a, b, times), percentile)
+  }
+}
+
+// Given a time for each load of `b`, returns those in the order that the loads have in `a`.
+spec fn reordered(a: [Load], b: [Load], times: [Int]) -> [Int] {
+  last = a.last() else return []
+  at = b.find(last) else return []
+  if at >= times.size { return [] }
+  reordered(a[..a.size - 1], b.without(at), times.without(at)) + [times[at]]
+}
+
+proof fn reordering_keeps_times(a: [Load], b: [Load], times: [Int]) {
+  require is_permutation(a, b), could_have_taken(b, times)
+
+  claim could_have_taken(a, reordered(a, b, times))
+  claim is_permutation(reordered(a, b, times), times)
+
+  if a.last() is some(last) {
+    prove b.has(last)
+    if b.find(last) is some(at) {
+      reordering_keeps_times(a[..a.size - 1], b.without(at), times.without(at))
+    }
+  }
+}
