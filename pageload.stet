@@ -2,7 +2,7 @@
 // go/ has the package that Go programs import.
 import ./src/config { Config, ConfigError }
 import ./src/measurements { Measurement }
-import ./src/panes { Pane, PaneShape, find_or_insert }
+import ./src/panes { Pane, PaneShape, are_in_order, find_or_insert, have_shape }
 import ./src/series { Series }
 import ./src/summary { Breakdown }
 
@@ -31,11 +31,13 @@ pub unique type Tracker {
   // One for each window in the Config.
   all_series: List<Series>,
 }
+  claim are_in_order(@open_seconds) and have_shape(@open_seconds, @shape)
+  claim every second in @open_seconds { second.lasts(1) }
 
 export fn Tracker.new(config: Config, now: Moment) -> Tracker fails ConfigError {
   shape = PaneShape { region_count: config.region_count, capacity: config.histogram_capacity() }
   first_second = now.seconds() - config.max_lateness
-  all_series = config.windows.map(window => Series.new(window, first_second))
+  all_series = config.windows.map(window => Series.new(window, shape, first_second))
   Tracker { config, shape, started: now, now, all_series }
 }
 
@@ -96,7 +98,7 @@ fn Tracker.close_before(edit self, until: Int, emit: fn(Report)) {
   while not @open_seconds.is_empty() and @open_seconds[0].start < until {
     second = @open_seconds.remove(0)
     @close_windows(second.start, emit)
-    for edit series in @all_series { series.roll_in(second, @shape) }
+    for edit series in @all_series { series.roll_in(second) }
   }
 
   @close_windows(until, emit)
@@ -109,7 +111,7 @@ fn Tracker.close_windows(edit self, until: Int, emit: fn(Report)) {
 }
 
 fn Tracker.close_window(edit self, window: Size, until: Int) -> Report {
-  closed = @all_series[window].close(until, @shape, @config.percentiles)
+  closed = @all_series[window].close(until, @config.percentiles)
   Report {
     window,
     start: closed.start,

@@ -20,3 +20,8 @@ pub spec fn loads_of(measurements: [Measurement]) -> [Load] {
 pub spec fn in_region(measurements: [Measurement], region: Int) -> [Measurement] {
   measurements.filter(each => each.region == region)
 }
+
+// Returns those from the second `start` up to, but not including, `end`.
+pub spec fn during(measurements: [Measurement], start: Int, end: Int) -> [Measurement] {
+  measurements.filter(each => start <= each.second < end)
+}

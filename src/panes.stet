@@ -55,6 +55,13 @@ pub fn Pane.merge(edit self, other: Pane) {
 // Returns the position of the pane that begins at `start`, in a list that's in order of time. Panes
 // are only made once they're needed, so a quiet stretch costs neither time nor memory.
 pub fn find_or_insert(edit panes: List<Pane>, start: Int, shape: PaneShape) -> Size {
+  proved require are_in_order(panes) and have_shape(panes, shape)
+
+  claim result < panes.size and panes[result].start == start
+  claim are_in_order(panes) and have_shape(panes, shape)
+  claim identical(panes, old panes)
+    or (panes[result].measurements.size == 0 and identical(panes.without(result), old panes))
+
   at = panes.partition_point(pane => pane.start < start)
   if at == panes.size or panes[at].start != start { panes.insert(at, Pane.new(start, shape)) }
   at
@@ -67,6 +74,21 @@ pub spec fn Pane.has_shape(self, shape: PaneShape) -> Bool {
 
 pub spec fn have_shape(panes: [Pane], shape: PaneShape) -> Bool {
   every pane in panes { pane.has_shape(shape) }
+}
+
+// All of its measurements are from its first so many seconds.
+pub spec fn Pane.lasts(self, seconds: Int) -> Bool {
+  every each in @measurements { @start <= each.second < @start + seconds }
+}
+
+pub spec fn are_in_order(panes: [Pane]) -> Bool {
+  every j in 0..panes.size {
+    every i in 0..j { panes[i].start < panes[j].start }
+  }
+}
+
+pub spec fn times_held(panes: [Pane], measurement: Measurement) -> Int {
+  panes.sum(pane => pane.measurements.count_of(measurement))
 }
 
 pub spec fn held_by(panes: [Pane]) -> [Measurement] { panes.flat_map(pane => pane.measurements) }

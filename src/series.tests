@@ -5,17 +5,17 @@ const one_region = PaneShape { region_count: 1, capacity: 64 }
 fn Series.add_load_at(edit self, start: Int) {
   var second = Pane.new(start, one_region)
   second.record(Measurement { second: start, region: 0, nanoseconds: 100 })
-  @roll_in(second, one_region)
+  @roll_in(second)
 }
 
 // Returns the start, the end, the number of windows and the number of loads.
 fn Series.close_by(edit self, until: Int) -> (Int, Int, Int, Int) {
-  closed = @close(until, one_region, [])
+  closed = @close(until, [])
   (closed.start, closed.end, closed.window_count, closed.breakdown.overall.count)
 }
 
 test "a load stays until the window has slid past it, and then the empty windows close together" {
-  var series = Series.new(Window { length: 20, step: 10 }, 103)
+  var series = Series.new(Window { length: 20, step: 10 }, one_region, 103)
   series.add_load_at(103)
   series.add_load_at(109)
   expect series.close_by(110) == (90, 110, 1, 2)
@@ -29,5 +29,5 @@ test "a load stays until the window has slid past it, and then the empty windows
 
 test "the first window is the earliest that holds the first second" {
   minute = Window { length: 60, step: 60 }
-  expect [-1, 0, 59, 60].map(first => Series.new(minute, first).end) == [0, 60, 60, 120]
+  expect [-1, 0, 59, 60].map(first => Series.new(minute, one_region, first).end) == [0, 60, 60, 120]
 }

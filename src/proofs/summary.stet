@@ -57,3 +57,27 @@ proof fn summary_ignores_order(summary: Summary, a: [Load], b: [Load], wanted: [
     percentiles.estimate_ignores_order(summary.estimates[at], a, b, percentile)
   }
 }
+
+pub proof fn breakdown_ignores_order(
+  breakdown: Breakdown,
+  a: [Measurement],
+  b: [Measurement],
+  region_count: Int,
+  wanted: [Percentile],
+) {
+  require breakdown.is_right_for(a, region_count, wanted), is_permutation(a, b)
+
+  claim breakdown.is_right_for(b, region_count, wanted)
+
+  summary_ignores_order(breakdown.overall, loads_of(a), loads_of(b), wanted)
+  prove every region, regional in breakdown.regions {
+    regional.is_right_for(loads_of(in_region(b, region)), wanted)
+  } by {
+    summary_ignores_order(
+      regional,
+      loads_of(in_region(a, region)),
+      loads_of(in_region(b, region)),
+      wanted,
+    )
+  }
+}
