@@ -1,13 +1,14 @@
 // Runs generated streams through a tracker, and checks every report against a list of all the
 // measurements that it should have accepted.
 import random
-import ../pageload { Report, Tracker, Verdict }
+import ../pageload { Tracker, Verdict }
 import ../src/config { Config, Window }
 import ../src/histogram { Load }
 import ../src/measurements { Measurement }
 import ../src/reference { expect_right_estimate, least_error }
 import ../src/samples { scattered_loads }
 import ../src/summary { Summary }
+import ../src/timeline { Report }
 
 type Few = u32 where it <= 3
 type Event = burst(u32) | trickle(u32) | tick | jump(u8) | step_back(Few)
