@@ -7,8 +7,19 @@ import ./src/timeline { Report, Timeline, Watched }
 pub type Verdict = accepted | unknown_region | negative_time | too_late | too_early
 
 pub unique type Tracker { started: Moment, now: Moment, timeline: Timeline }
+  // A window has closed exactly when it can't get any more measurements.
+  claim every series in @timeline.all_series {
+    series.closed_until() <= @now.seconds() - @timeline.config.max_lateness < series.end
+  }
 
 export fn Tracker.new(config: Config, now: Moment) -> Tracker fails ConfigError {
+  claim if succeeds {
+    result.started == now
+      and result.now == now
+      and result.timeline.config == config
+      and result.timeline.accepted.size == 0
+  }
+
   Tracker { started: now, now, timeline: Timeline.new(config, now.seconds() - config.max_lateness) }
 }
 
@@ -28,7 +39,11 @@ fn Tracker.record(edit self, measurement: Measurement) -> Verdict {
     == (0 <= measurement.region < config.region_count
       and measurement.nanoseconds >= 0
       and -Int(config.max_lateness) <= measurement.second - @now.seconds() <= config.max_lead)
-  claim if result != :accepted { identical(self, old self) }
+  claim if result == :accepted {
+    @timeline.accepted == old @timeline.accepted + [measurement]
+  } else {
+    identical(self, old self)
+  }
 
   // No measurement, whatever its timestamp, moves the clock or closes a window.
   claim @started == old @started and @now == old @now and @timeline.config == config
@@ -36,7 +51,7 @@ fn Tracker.record(edit self, measurement: Measurement) -> Verdict {
 
   if not 0 <= measurement.region < @timeline.config.region_count { return :unknown_region }
   if measurement.nanoseconds < 0 { return :negative_time }
-  if measurement.second < @first_open_second() { return :too_late }
+  if measurement.second < @first_open_second(@now) { return :too_late }
   if measurement.second > @now.seconds() + @timeline.config.max_lead { return :too_early }
 
   @timeline.record(measurement)
@@ -46,20 +61,27 @@ fn Tracker.record(edit self, measurement: Measurement) -> Verdict {
 // Moves the clock, and reports each window that can't get any more measurements. Reports are handed
 // over one at a time, so that they don't pile up in memory. The clock never moves back.
 export fn Tracker.advance(edit self, now: Moment, emit: fn(Report)) {
-  @now = max(@now, now)
-  watched = @watched()
+  claim @now == max(old @now, now) and @started == old @started
+  claim @timeline.config == old @timeline.config and @timeline.accepted == old @timeline.accepted
+
+  later = max(@now, now)
+  watched = @watched_by(later)
+  @now = later
   @timeline.close_before(watched.end, watched, emit)
 }
 
 // Ends the stream. Windows close early until every accepted measurement has been in a report for
 // each window in the Config.
 export fn Tracker.finish(take self, emit: fn(Report)) {
-  watched = @watched()
-  @timeline.close_all(@now.seconds(), watched, emit)
+  (now, watched) = (@now.seconds(), @watched_by(@now))
+  var timeline = take @timeline
+  timeline.close_all(now, watched, emit)
 }
 
-fn Tracker.first_open_second(self) -> Int { @now.seconds() - @timeline.config.max_lateness }
+fn Tracker.first_open_second(self, now: Moment) -> Int {
+  now.seconds() - @timeline.config.max_lateness
+}
 
-fn Tracker.watched(self) -> Watched {
-  Watched { start: @started.micros().ceil_div(1_000_000), end: @first_open_second() }
+fn Tracker.watched_by(self, now: Moment) -> Watched {
+  Watched { start: @started.micros().ceil_div(1_000_000), end: @first_open_second(now) }
 }

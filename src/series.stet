@@ -105,3 +105,6 @@ pub fn Series.close(edit self, until: Int, wanted: [Percentile]) -> Closed {
   proof dropping_steps(before, @window.step, next_start)
   closed
 }
+
+// Where the last window to close ended.
+pub spec fn Series.closed_until(self) -> Int { @end - @window.step }

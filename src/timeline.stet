@@ -1,8 +1,10 @@
 // Carries each measurement from its open second to every window that covers it. The tracker's clock
 // says when seconds close.
+part proofs/timeline
+
 import ./config { Config, ConfigError }
-import ./measurements { Measurement }
-import ./panes { Pane, PaneShape, are_in_order, find_or_insert, have_shape }
+import ./measurements { Measurement, during }
+import ./panes { Pane, PaneShape, are_in_order, find_or_insert, have_shape, times_held }
 import ./series { Series }
 import ./summary { Breakdown }
 
@@ -29,25 +31,68 @@ pub type Timeline {
   pub readonly open_seconds: List<Pane> = [],
   // One for each window in the Config.
   pub readonly all_series: List<Series>,
+  // Every measurement that it was ever given, and every report that it has handed over.
+  pub readonly accepted: ProofOnly<List<Measurement>> = proof_only([]),
+  pub readonly reported: ProofOnly<List<Report>> = proof_only([]),
 }
   claim @shape.region_count == @config.region_count
   claim are_in_order(@open_seconds) and have_shape(@open_seconds, @shape)
   claim every second in @open_seconds { second.lasts(1) }
+  claim @all_series.size == @config.windows.size and every at, series in @all_series {
+    series.window == @config.windows[at] and series.shape == @shape
+  }
+  claim every series in @all_series {
+    every second in @open_seconds { second.start >= series.closed_until() }
+  }
+  // A measurement is either in an open second or has gone on to every series, and never both.
+  claim every series in @all_series {
+    every each: Measurement {
+      @accepted.count_of(each) == times_held(@open_seconds, each) + series.rolled_in.count_of(each)
+    }
+  }
+  claim every report in @reported {
+    0 <= report.window < @all_series.size
+      and report.end <= @all_series[report.window].closed_until()
+  }
+  // This is of all that was ever accepted, so nothing can arrive after its window has been
+  // reported.
+  claim every report in @reported { report.is_right_for(@accepted, @config) }
 
 pub fn Timeline.new(config: Config, first_second: Int) -> Timeline fails ConfigError {
+  claim if succeeds {
+    result.config == config
+      and result.accepted.size == 0
+      and result.open_seconds.size == 0
+      and every series in result.all_series { series.closed_until() <= first_second < series.end }
+  }
+
   shape = PaneShape { region_count: config.region_count, capacity: config.histogram_capacity() }
   all_series = config.windows.map(window => Series.new(window, shape, first_second))
   Timeline { config, shape, all_series }
 }
 
 pub fn Timeline.record(edit self, measurement: Measurement) {
+  proved require every series in @all_series { measurement.second >= series.closed_until() }
+
+  claim @accepted == old @accepted + [measurement]
+  claim identical(self, Timeline { ..old self, open_seconds: @open_seconds, accepted: @accepted })
+
   at = find_or_insert(edit @open_seconds, measurement.second, @shape)
   @open_seconds[at].record(measurement)
+  @accepted = proof_only(@accepted + [measurement])
 }
 
 // Closes the seconds before `until`, and the windows that they complete.
 pub fn Timeline.close_before(edit self, until: Int, watched: Watched, emit: fn(Report)) {
+  claim @has_closed_no_further(old self, until)
+  claim every series in @all_series { series.end > until }
+  claim every second in @open_seconds { second.start >= until }
+  claim is_end_of(@open_seconds, old @open_seconds)
+
   while not @open_seconds.is_empty() and @open_seconds[0].start < until {
+    invariant @has_closed_no_further(old self, until)
+    invariant is_end_of(@open_seconds, old @open_seconds)
+
     @close_windows(@open_seconds[0].start, watched, emit)
     @roll_in_oldest()
   }
@@ -57,11 +102,15 @@ pub fn Timeline.close_before(edit self, until: Int, watched: Watched, emit: fn(R
 
 // Closes every open second, the windows that end by `now`, and those with a load yet to report.
 pub fn Timeline.close_all(edit self, now: Int, watched: Watched, emit: fn(Report)) {
+  claim @config == old @config and @accepted == old @accepted
+
   var until = now
   if @open_seconds.last() is some(newest) { until = max(until, newest.start + 1) }
   @close_before(until, watched, emit)
 
   for window in 0..@all_series.size {
+    invariant @open_seconds.size == 0 and @config == old @config and @accepted == old @accepted
+
     if @all_series[window].has_unreported_loads() {
       @close_window(window, @all_series[window].end, watched, emit)
     }
@@ -69,17 +118,46 @@ pub fn Timeline.close_all(edit self, now: Int, watched: Watched, emit: fn(Report
 }
 
 fn Timeline.roll_in_oldest(edit self) {
+  claim identical(@open_seconds, (old @open_seconds)[1..])
+  claim @config == old @config
+    and @accepted == old @accepted
+    and identical(@reported, old @reported)
+  claim every at, series in @all_series { series.end == (old @all_series)[at].end }
+
   second = @open_seconds.remove(0)
   for edit series in @all_series { series.roll_in(second) }
 }
 
 fn Timeline.close_windows(edit self, until: Int, watched: Watched, emit: fn(Report)) {
+  proved require every second in @open_seconds { second.start >= until }
+
+  claim @has_closed_no_further(old self, until) and identical(@open_seconds, old @open_seconds)
+  claim every series in @all_series { series.end > until }
+
   for window in 0..@all_series.size {
-    while @all_series[window].end <= until { @close_window(window, until, watched, emit) }
+    invariant @has_closed_no_further(old self, until)
+      and identical(@open_seconds, old @open_seconds)
+    invariant every at in 0..window { @all_series[at].end > until }
+
+    while @all_series[window].end <= until {
+      invariant @has_closed_no_further(old self, until)
+        and identical(@open_seconds, old @open_seconds)
+      invariant every at in 0..window { @all_series[at].end > until }
+
+      @close_window(window, until, watched, emit)
+    }
   }
 }
 
+// Every report is made and handed over here.
 fn Timeline.close_window(edit self, window: Size, until: Int, watched: Watched, emit: fn(Report)) {
+  proved require every second in @open_seconds { second.start >= until }
+
+  claim @has_closed_no_further(old self, until) and identical(@open_seconds, old @open_seconds)
+  claim every at, series in @all_series { at == window or identical(series, (old @all_series)[at]) }
+  claim @all_series[window].closed_until() >= (old @all_series)[window].end
+
+  spec before = self
   closed = @all_series[window].close(until, @config.percentiles)
   report = Report {
     window,
@@ -90,5 +168,42 @@ fn Timeline.close_window(edit self, window: Size, until: Int, watched: Watched, 
     breakdown: closed.breakdown,
   }
 
+  proof nothing_is_still_open(before, window, report.start, report.end)
+  proof summary.breakdown_ignores_order(
+    report.breakdown,
+    during(before.all_series[window].rolled_in, report.start, report.end),
+    during(@accepted, report.start, report.end),
+    @config.region_count,
+    @config.percentiles,
+  )
+  prove report.is_right_for(@accepted, @config)
+
   emit(report)
+  @reported = proof_only(@reported + [report])
+}
+
+// The report spans whole windows, and sums up just the accepted measurements that are timed in it.
+// If it stands for several windows, they're all empty.
+pub spec fn Report.is_right_for(self, accepted: [Measurement], config: Config) -> Bool {
+  window = config.windows.get(@window) else return false
+  covered = during(accepted, @start, @end)
+  @breakdown.is_right_for(covered, config.region_count, config.percentiles)
+    and (@window_count == 1 or (@window_count > 1 and covered.size == 0))
+    and @end - @start == window.length + (@window_count - 1) * window.step
+}
+
+// Windows may have closed since `before`, but none that ends after `until`.
+pub spec fn Timeline.has_closed_no_further(self, before: Timeline, until: Int) -> Bool {
+  @config == before.config
+    and @shape == before.shape
+    and @accepted == before.accepted
+    and @all_series.size == before.all_series.size
+    and every at, series in @all_series {
+      before.all_series[at].end <= series.end
+        and series.closed_until() <= max(before.all_series[at].closed_until(), until)
+    }
+}
+
+spec fn is_end_of(rest: [Pane], panes: [Pane]) -> Bool {
+  rest.size <= panes.size and identical(rest, panes[panes.size - rest.size..])
 }
