@@ -2,12 +2,22 @@
 // go/ has the package that Go programs import.
 import ./src/config { Config, ConfigError }
 import ./src/measurements { Measurement }
-import ./src/timeline { Report, Timeline, Watched }
+import ./src/timeline { Report, Timeline, Watched, times_reported }
 
 pub type Verdict = accepted | unknown_region | negative_time | too_late | too_early
 
 pub unique type Tracker { started: Moment, now: Moment, timeline: Timeline }
-  // A window has closed exactly when it can't get any more measurements.
+  // Each window is reported once, as soon as it can't get any more measurements, and not before.
+  claim every at, window in @timeline.config.windows {
+    every end: Int {
+      if window.step > 0 and end % window.step == 0 {
+        times_reported(@timeline.reported, at, window, end)
+          == Int(@started.seconds() < end + @timeline.config.max_lateness <= @now.seconds())
+      }
+    }
+  }
+  claim @started <= @now
+  claim @timeline.first_second == @started.seconds() - @timeline.config.max_lateness
   claim every series in @timeline.all_series {
     series.closed_until() <= @now.seconds() - @timeline.config.max_lateness < series.end
   }
@@ -29,25 +39,30 @@ export fn describe(error: ConfigError) -> Text { "{error}" }
 export fn Tracker.record_all(edit self, batch: [Measurement], edit verdicts: [Verdict]) {
   require verdicts.size == batch.size
 
-  for at, measurement in batch { verdicts[at] = @record(measurement) }
+  claim every at, each in batch { (old self).is_right_verdict(each, verdicts[at]) }
+  claim @timeline.accepted
+    == old @timeline.accepted + batch.filter(each => (old self).should_accept(each))
+  claim @has_only_recorded_since(old self)
+
+  for at, measurement in batch {
+    invariant @has_only_recorded_since(old self)
+    invariant @timeline.accepted
+      == old @timeline.accepted + batch[..at].filter(each => (old self).should_accept(each))
+    invariant every done in 0..at { (old self).is_right_verdict(batch[done], verdicts[done]) }
+
+    verdicts[at] = @record(measurement)
+  }
 }
 
 fn Tracker.record(edit self, measurement: Measurement) -> Verdict {
-  spec config = old @timeline.config
-
-  claim (result == :accepted)
-    == (0 <= measurement.region < config.region_count
-      and measurement.nanoseconds >= 0
-      and -Int(config.max_lateness) <= measurement.second - @now.seconds() <= config.max_lead)
+  claim (old self).is_right_verdict(measurement, result)
   claim if result == :accepted {
     @timeline.accepted == old @timeline.accepted + [measurement]
   } else {
     identical(self, old self)
   }
 
-  // No measurement, whatever its timestamp, moves the clock or closes a window.
-  claim @started == old @started and @now == old @now and @timeline.config == config
-  claim identical(@timeline.all_series, old @timeline.all_series)
+  claim @has_only_recorded_since(old self)
 
   if not 0 <= measurement.region < @timeline.config.region_count { return :unknown_region }
   if measurement.nanoseconds < 0 { return :negative_time }
@@ -76,6 +91,9 @@ export fn Tracker.finish(take self, emit: fn(Report)) {
   (now, watched) = (@now.seconds(), @watched_by(@now))
   var timeline = take @timeline
   timeline.close_all(now, watched, emit)
+
+  // This stands in for a claim, which couldn't speak of a tracker that's gone.
+  prove timeline.has_reported_everything() and timeline.accepted == old @timeline.accepted
 }
 
 fn Tracker.first_open_second(self, now: Moment) -> Int {
@@ -84,4 +102,34 @@ fn Tracker.first_open_second(self, now: Moment) -> Int {
 
 fn Tracker.watched_by(self, now: Moment) -> Watched {
   Watched { start: @started.micros().ceil_div(1_000_000), end: @first_open_second(now) }
+}
+
+// The claims above are written in terms of these definitions.
+
+spec fn Tracker.should_accept(self, measurement: Measurement) -> Bool {
+  config = @timeline.config
+  0 <= measurement.region < config.region_count
+    and measurement.nanoseconds >= 0
+    and -Int(config.max_lateness) <= measurement.second - @now.seconds() <= config.max_lead
+}
+
+// A refusal gives a reason that's true.
+spec fn Tracker.is_right_verdict(self, measurement: Measurement, verdict: Verdict) -> Bool {
+  config = @timeline.config
+  (verdict == :accepted) == @should_accept(measurement) and match verdict {
+    :accepted => true
+    :unknown_region => measurement.region < 0 or measurement.region >= config.region_count
+    :negative_time => measurement.nanoseconds < 0
+    :too_late => @now.seconds() - measurement.second > config.max_lateness
+    :too_early => measurement.second - @now.seconds() > config.max_lead
+  }
+}
+
+// No measurement, whatever its timestamp, moves the clock or closes a window.
+spec fn Tracker.has_only_recorded_since(self, before: Tracker) -> Bool {
+  @started == before.started
+    and @now == before.now
+    and @timeline.config == before.timeline.config
+    and identical(@timeline.all_series, before.timeline.all_series)
+    and identical(@timeline.reported, before.timeline.reported)
 }

@@ -2,7 +2,7 @@
 // says when seconds close.
 part proofs/timeline
 
-import ./config { Config, ConfigError }
+import ./config { Config, ConfigError, Window }
 import ./measurements { Measurement, during }
 import ./panes { Pane, PaneShape, are_in_order, find_or_insert, have_shape, times_held }
 import ./series { Series }
@@ -31,6 +31,8 @@ pub type Timeline {
   pub readonly open_seconds: List<Pane> = [],
   // One for each window in the Config.
   pub readonly all_series: List<Series>,
+  // The earliest second that it could ever take a measurement for.
+  pub readonly first_second: ProofOnly<Int>,
   // Every measurement that it was ever given, and every report that it has handed over.
   pub readonly accepted: ProofOnly<List<Measurement>> = proof_only([]),
   pub readonly reported: ProofOnly<List<Report>> = proof_only([]),
@@ -57,10 +59,21 @@ pub type Timeline {
   // This is of all that was ever accepted, so nothing can arrive after its window has been
   // reported.
   claim every report in @reported { report.is_right_for(@accepted, @config) }
+  claim every series in @all_series { @first_second < series.end }
+  claim every each in @accepted { each.second >= @first_second }
+  // No window is skipped or reported twice.
+  claim every at, series in @all_series {
+    every end: Int {
+      if end % series.window.step == 0 {
+        times_reported(@reported, at, series.window, end) == Int(@first_second < end < series.end)
+      }
+    }
+  }
 
 pub fn Timeline.new(config: Config, first_second: Int) -> Timeline fails ConfigError {
   claim if succeeds {
     result.config == config
+      and result.first_second == first_second
       and result.accepted.size == 0
       and result.open_seconds.size == 0
       and every series in result.all_series { series.closed_until() <= first_second < series.end }
@@ -68,11 +81,12 @@ pub fn Timeline.new(config: Config, first_second: Int) -> Timeline fails ConfigE
 
   shape = PaneShape { region_count: config.region_count, capacity: config.histogram_capacity() }
   all_series = config.windows.map(window => Series.new(window, shape, first_second))
-  Timeline { config, shape, all_series }
+  Timeline { config, shape, all_series, first_second: proof_only(first_second) }
 }
 
 pub fn Timeline.record(edit self, measurement: Measurement) {
   proved require every series in @all_series { measurement.second >= series.closed_until() }
+  proved require measurement.second >= @first_second
 
   claim @accepted == old @accepted + [measurement]
   claim identical(self, Timeline { ..old self, open_seconds: @open_seconds, accepted: @accepted })
@@ -103,6 +117,7 @@ pub fn Timeline.close_before(edit self, until: Int, watched: Watched, emit: fn(R
 // Closes every open second, the windows that end by `now`, and those with a load yet to report.
 pub fn Timeline.close_all(edit self, now: Int, watched: Watched, emit: fn(Report)) {
   claim @config == old @config and @accepted == old @accepted
+  claim @has_reported_everything()
 
   var until = now
   if @open_seconds.last() is some(newest) { until = max(until, newest.start + 1) }
@@ -110,15 +125,20 @@ pub fn Timeline.close_all(edit self, now: Int, watched: Watched, emit: fn(Report
 
   for window in 0..@all_series.size {
     invariant @open_seconds.size == 0 and @config == old @config and @accepted == old @accepted
+    invariant every at in 0..window {
+      every each in @all_series[at].rolled_in { each.second < @all_series[at].closed_until() }
+    }
 
     if @all_series[window].has_unreported_loads() {
       @close_window(window, @all_series[window].end, watched, emit)
     }
   }
+
+  proof closed_means_reported(self)
 }
 
 fn Timeline.roll_in_oldest(edit self) {
-  claim identical(@open_seconds, (old @open_seconds)[1..])
+  claim identical(@open_seconds, (old @open_seconds)[1..]) and @first_second == old @first_second
   claim @config == old @config
     and @accepted == old @accepted
     and identical(@reported, old @reported)
@@ -156,6 +176,7 @@ fn Timeline.close_window(edit self, window: Size, until: Int, watched: Watched, 
   claim @has_closed_no_further(old self, until) and identical(@open_seconds, old @open_seconds)
   claim every at, series in @all_series { at == window or identical(series, (old @all_series)[at]) }
   claim @all_series[window].closed_until() >= (old @all_series)[window].end
+  claim @all_series[window].rolled_in == (old @all_series)[window].rolled_in
 
   spec before = self
   closed = @all_series[window].close(until, @config.percentiles)
@@ -189,13 +210,31 @@ pub spec fn Report.is_right_for(self, accepted: [Measurement], config: Config) -
   covered = during(accepted, @start, @end)
   @breakdown.is_right_for(covered, config.region_count, config.percentiles)
     and (@window_count == 1 or (@window_count > 1 and covered.size == 0))
+    and @end % max(window.step, 1) == 0
     and @end - @start == window.length + (@window_count - 1) * window.step
+}
+
+// Counts the reports that stand for the window which ends at `end`, of the Config's window at `at`.
+pub spec fn times_reported(reports: [Report], at: Int, window: Window, end: Int) -> Int {
+  reports.count(report => report.window == at and report.start + window.length <= end <= report.end)
+}
+
+// For each window in the Config, every accepted measurement is in a report.
+pub spec fn Timeline.has_reported_everything(self) -> Bool {
+  every at in 0..@config.windows.size {
+    every each in @accepted {
+      any report in @reported {
+        report.window == at and report.start <= each.second < report.end
+      }
+    }
+  }
 }
 
 // Windows may have closed since `before`, but none that ends after `until`.
 pub spec fn Timeline.has_closed_no_further(self, before: Timeline, until: Int) -> Bool {
   @config == before.config
     and @shape == before.shape
+    and @first_second == before.first_second
     and @accepted == before.accepted
     and @all_series.size == before.all_series.size
     and every at, series in @all_series {
