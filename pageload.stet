@@ -16,6 +16,11 @@ pub unique type Tracker { started: Moment, now: Moment, timeline: Timeline }
       }
     }
   }
+  claim every second in @timeline.open_seconds {
+    -Int(@timeline.config.max_lateness)
+      <= second.start - @now.seconds()
+      <= @timeline.config.max_lead
+  }
   claim @started <= @now
   claim @timeline.first_second == @started.seconds() - @timeline.config.max_lateness
   claim every series in @timeline.all_series {

@@ -47,9 +47,16 @@ pub fn Config.histogram_capacity(self) -> Capacity fails ConfigError {
   claim succeeds
     == (@region_count > 0
       and @windows.size > 0
-      and @windows.all(window => window.is_valid())
-      and @peak_bytes(grid.coarsest_cell_count) <= @memory_limit)
-  claim if succeeds { @peak_bytes(result) <= @memory_limit }
+      and @windows.all(
+        window => 0 < window.step <= window.length and window.length % window.step == 0
+      )
+      and @bytes_for(@most_panes(), 64) <= @memory_limit)
+  claim if succeeds { @bytes_for(@most_panes(), result) <= @memory_limit }
+
+  // No histogram is made coarser than the limit calls for.
+  claim if succeeds and result < grid.finest_cell_count {
+    @bytes_for(@most_panes(), result + 1) > @memory_limit
+  }
 
   if @region_count == 0 { fail :no_regions }
   if @windows.is_empty() { fail :no_windows }
@@ -75,6 +82,8 @@ const tracker_overhead = 4096
 
 // Returns the most memory that a tracker can use, including the one report that it's making.
 fn Config.peak_bytes(self, capacity: Capacity) -> i128 {
+  claim result == @bytes_for(@most_panes(), capacity)
+
   histogram_bytes = i128(histogram_overhead + (capacity + 1) * bucket_bytes)
   estimates = (i128(@region_count) + 1) * i128(@percentiles.size + 2)
   tracker_overhead
@@ -85,7 +94,29 @@ fn Config.peak_bytes(self, capacity: Capacity) -> i128 {
 
 // Besides those in panes, a report needs two histograms, and coarsening needs one.
 fn Config.most_histograms(self) -> i128 {
+  claim result == @most_panes() * @region_count + 3
+
   open_seconds = i128(@max_lateness) + 1 + i128(@max_lead)
   steps = @windows.sum(window => i128(window.length / window.step))
   (open_seconds + steps) * i128(@region_count) + 3
+}
+
+// The claims are written in terms of these, which share no function or constant with the code
+// above, so that a slip there can't change the claims with it.
+
+// What a tracker is charged for while it has so many panes and is making a report.
+pub spec fn Config.bytes_for(self, pane_count: Int, capacity: Int) -> Int {
+  histograms = pane_count * @region_count + 3
+  histograms * (256 + 40 * (capacity + 1))
+    + 64 * (@region_count + 1) * (@percentiles.size + 2)
+    + 256 * @windows.size
+    + 4096
+}
+
+pub spec fn Config.most_panes(self) -> Int {
+  @max_lateness + 1 + @max_lead + @windows.sum(window => window.step_count())
+}
+
+pub spec fn Window.step_count(self) -> Int {
+  if @step == 0 { 0 } else { @length / @step }
 }

@@ -39,7 +39,10 @@ pub type Timeline {
 }
   claim @shape.region_count == @config.region_count
   claim are_in_order(@open_seconds) and have_shape(@open_seconds, @shape)
-  claim every second in @open_seconds { second.lasts(1) }
+  claim every second in @open_seconds {
+    second.lasts(1) and is_near(second.start, @open_seconds, @config)
+  }
+  claim @config.bytes_for(@config.most_panes(), @shape.capacity) <= @config.memory_limit
   claim @all_series.size == @config.windows.size and every at, series in @all_series {
     series.window == @config.windows[at] and series.shape == @shape
   }
@@ -70,6 +73,16 @@ pub type Timeline {
     }
   }
 
+// However long the stream runs, the panes that a timeline really has fit in its limit.
+pub proof fn stays_within_its_limit(timeline: Timeline) {
+  claim timeline.config.bytes_for(timeline.pane_count(), timeline.shape.capacity)
+    <= timeline.config.memory_limit
+  claim have_shape(timeline.open_seconds, timeline.shape)
+  claim every series in timeline.all_series { have_shape(series.steps, timeline.shape) }
+
+  panes_are_few(timeline)
+}
+
 pub fn Timeline.new(config: Config, first_second: Int) -> Timeline fails ConfigError {
   claim if succeeds {
     result.config == config
@@ -87,9 +100,14 @@ pub fn Timeline.new(config: Config, first_second: Int) -> Timeline fails ConfigE
 pub fn Timeline.record(edit self, measurement: Measurement) {
   proved require every series in @all_series { measurement.second >= series.closed_until() }
   proved require measurement.second >= @first_second
+  proved require is_near(measurement.second, @open_seconds, @config)
 
   claim @accepted == old @accepted + [measurement]
   claim identical(self, Timeline { ..old self, open_seconds: @open_seconds, accepted: @accepted })
+  claim every second in @open_seconds {
+    second.start == measurement.second
+      or any earlier in old @open_seconds { earlier.start == second.start }
+  }
 
   at = find_or_insert(edit @open_seconds, measurement.second, @shape)
   @open_seconds[at].record(measurement)
@@ -228,6 +246,15 @@ pub spec fn Timeline.has_reported_everything(self) -> Bool {
       }
     }
   }
+}
+
+pub spec fn Timeline.pane_count(self) -> Int {
+  @open_seconds.size + @all_series.sum(series => series.steps.size)
+}
+
+pub spec fn is_near(second: Int, open_seconds: [Pane], config: Config) -> Bool {
+  reach = config.max_lateness + config.max_lead
+  every open in open_seconds { second - reach <= open.start <= second + reach }
 }
 
 // Windows may have closed since `before`, but none that ends after `until`.
