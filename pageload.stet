@@ -49,14 +49,7 @@ export fn Tracker.record_all(edit self, batch: [Measurement], edit verdicts: [Ve
     == old @timeline.accepted + batch.filter(each => (old self).should_accept(each))
   claim @has_only_recorded_since(old self)
 
-  for at, measurement in batch {
-    invariant @has_only_recorded_since(old self)
-    invariant @timeline.accepted
-      == old @timeline.accepted + batch[..at].filter(each => (old self).should_accept(each))
-    invariant every done in 0..at { (old self).is_right_verdict(batch[done], verdicts[done]) }
-
-    verdicts[at] = @record(measurement)
-  }
+  for at, measurement in batch { verdicts[at] = @record(measurement) }
 }
 
 fn Tracker.record(edit self, measurement: Measurement) -> Verdict {

@@ -61,7 +61,6 @@ pub fn Series.roll_in(edit self, second: Pane) {
 pub fn Series.has_unreported_loads(self) -> Bool {
   claim result or every each in @rolled_in { each.second < @end - @window.step }
 
-  proof rolled_in_is_held(self)
   @steps.last() is some(newest) and newest.start == @end - @window.step
 }
 
@@ -99,7 +98,6 @@ pub fn Series.close(edit self, until: Int, wanted: [Percentile]) -> Closed {
 
   @end = closed.end + @window.step
   next_start = @end - @window.length
-  prove next_start % @window.step == 0
   spec before = @steps
   @steps.retain(step => step.start >= next_start)
   proof dropping_steps(before, @window.step, next_start)

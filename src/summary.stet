@@ -43,7 +43,6 @@ pub fn break_down(window: [Pane], shape: PaneShape, wanted: [Percentile]) -> Bre
 
   breakdown = Breakdown { overall: summarize(overall, wanted), regions }
   prove if have_shape(window, shape) { breakdown.overall.is_right_for(loads_of(held), wanted) } by {
-    regions_are_known(window, shape)
     regions_leave_none_out(held, shape.region_count)
     summary_ignores_order(breakdown.overall, overall.loads, loads_of(held), wanted)
   }

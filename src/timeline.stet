@@ -122,9 +122,6 @@ pub fn Timeline.close_before(edit self, until: Int, watched: Watched, emit: fn(R
   claim is_end_of(@open_seconds, old @open_seconds)
 
   while not @open_seconds.is_empty() and @open_seconds[0].start < until {
-    invariant @has_closed_no_further(old self, until)
-    invariant is_end_of(@open_seconds, old @open_seconds)
-
     @close_windows(@open_seconds[0].start, watched, emit)
     @roll_in_oldest()
   }
@@ -142,11 +139,6 @@ pub fn Timeline.close_all(edit self, now: Int, watched: Watched, emit: fn(Report
   @close_before(until, watched, emit)
 
   for window in 0..@all_series.size {
-    invariant @open_seconds.size == 0 and @config == old @config and @accepted == old @accepted
-    invariant every at in 0..window {
-      every each in @all_series[at].rolled_in { each.second < @all_series[at].closed_until() }
-    }
-
     if @all_series[window].has_unreported_loads() {
       @close_window(window, @all_series[window].end, watched, emit)
     }
@@ -173,13 +165,7 @@ fn Timeline.close_windows(edit self, until: Int, watched: Watched, emit: fn(Repo
   claim every series in @all_series { series.end > until }
 
   for window in 0..@all_series.size {
-    invariant @has_closed_no_further(old self, until)
-      and identical(@open_seconds, old @open_seconds)
-    invariant every at in 0..window { @all_series[at].end > until }
-
     while @all_series[window].end <= until {
-      invariant @has_closed_no_further(old self, until)
-        and identical(@open_seconds, old @open_seconds)
       invariant every at in 0..window { @all_series[at].end > until }
 
       @close_window(window, until, watched, emit)

@@ -86,7 +86,6 @@ pub proof fn estimate_ignores_order(range: Estimate, a: [Load], b: [Load], perce
     }
   } by {
     reordering_keeps_times(a, b, times)
-    prove is_percentile(time, reordered(a, b, times), percentile)
   }
 }
 
@@ -105,7 +104,6 @@ proof fn reordering_keeps_times(a: [Load], b: [Load], times: [Int]) {
   claim is_permutation(reordered(a, b, times), times)
 
   if a.last() is some(last) {
-    prove b.has(last)
     if b.find(last) is some(at) {
       reordering_keeps_times(a[..a.size - 1], b.without(at), times.without(at))
     }

@@ -1,13 +1,6 @@
 // What follows from a series' claims about the measurements in its next window.
 part of series
 
-proof fn rolled_in_is_held(series: Series) {
-  claim every each in series.rolled_in {
-    each.second < series.end - series.window.length
-      or any pane in series.steps { pane.measurements.has(each) }
-  }
-}
-
 proof fn holds_its_window(series: Series, end: Int) {
   require end >= series.end
 
@@ -35,8 +28,5 @@ proof fn dropping_steps(panes: [Pane], step: Int, start: Int) {
       == if each.second >= start { times_held(panes, each) } else { 0 }
   }
 
-  if panes.last() is some(last) {
-    dropping_steps(panes[..panes.size - 1], step, start)
-    prove last.start >= start or last.start + step <= start
-  }
+  if panes.last() is some(last) { dropping_steps(panes[..panes.size - 1], step, start) }
 }

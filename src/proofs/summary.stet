@@ -7,12 +7,6 @@ spec fn loads_by_region(measurements: [Measurement], region_count: Int) -> [Load
     + loads_of(in_region(measurements, region_count - 1))
 }
 
-proof fn regions_are_known(window: [Pane], shape: PaneShape) {
-  require have_shape(window, shape)
-
-  claim every each in held_by(window) { 0 <= each.region < shape.region_count }
-}
-
 proof fn regions_leave_none_out(measurements: [Measurement], region_count: Int) {
   require every each in measurements { 0 <= each.region < region_count }
 

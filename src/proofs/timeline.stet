@@ -30,7 +30,6 @@ proof fn closed_means_reported(timeline: Timeline) {
       }
     }
   } by {
-    prove timeline.all_series[at].rolled_in.has(each)
     closed_second_is_reported(timeline, at, each.second)
   }
 }
@@ -45,32 +44,23 @@ proof fn closed_second_is_reported(timeline: Timeline, at: Int, second: Int) {
 
   window = timeline.all_series[at].window
   end = (second.floor_div(window.step) + 1) * window.step
-  prove end % window.step == 0 and end - window.step <= second < end
   prove times_reported(timeline.reported, at, window, end) == 1
 }
 
 proof fn panes_are_few(timeline: Timeline) {
   claim timeline.pane_count() <= timeline.config.most_panes()
 
-  config = timeline.config
   if timeline.open_seconds.size > 0 { starts_are_apart(timeline.open_seconds, 1) }
-  prove timeline.open_seconds.size <= config.max_lateness + 1 + config.max_lead
   prove every series in timeline.all_series { series.steps.size <= series.window.step_count() } by {
     steps_are_few(series)
   }
-
-  steps_add_up(timeline.all_series, config.windows)
 }
 
 proof fn steps_are_few(series: Series) {
   claim series.steps.size <= series.window.step_count()
 
   step = Int(series.window.step)
-  if series.steps.last() is some(last) {
-    starts_are_apart(series.steps, step)
-    prove last.start + step <= series.end
-    prove series.steps.size * step <= series.window.length
-  }
+  if series.steps.last() is some(last) { starts_are_apart(series.steps, step) }
 }
 
 proof fn starts_are_apart(panes: [Pane], step: Int) {
@@ -79,15 +69,5 @@ proof fn starts_are_apart(panes: [Pane], step: Int) {
 
   claim panes[0].start + (panes.size - 1) * step <= panes[panes.size - 1].start
 
-  if panes.size > 1 {
-    starts_are_apart(panes[..panes.size - 1], step)
-    prove panes[panes.size - 2].start + step <= panes[panes.size - 1].start
-  }
-}
-
-proof fn steps_add_up(all_series: [Series], windows: [Window]) {
-  require all_series.size == windows.size
-  require every at, series in all_series { series.steps.size <= windows[at].step_count() }
-
-  claim all_series.sum(series => series.steps.size) <= windows.sum(window => window.step_count())
+  if panes.size > 1 { starts_are_apart(panes[..panes.size - 1], step) }
 }
