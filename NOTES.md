@@ -19,6 +19,6 @@
 - Timestamps count in whole seconds, rounded down. Load times are kept to the nanosecond.
 - Windows end on multiples of their step in Unix time, and close `MaxLateness` after they end.
 - An empty window is reported too. Empty ones in a row that close in one call share a report, whose `WindowCount` says how many there were.
-- A report is marked partial if its window began before the tracker did, or was closed early by `Finish`.
+- A report is marked partial if its window began before the tracker did, or was closed early by `Finish`. One that stands for several empty windows is partial if any of them is.
 - `Finish` stops once every accepted measurement has been in one report of each window. It doesn't slide the windows on until they're empty.
 - The clock never moves back. After a wrong jump forward, measurements are refused as too late until time catches up, or the caller makes a new tracker. A clock outside the years 1970 to 9999 is refused.
