@@ -1,0 +1,113 @@
+//go:build linux && !race
+
+// These tests hold the memory limit against what the system says that the process has, which includes
+// whatever malloc keeps after it's freed. The race detector has its own malloc, so they run without it.
+package footprint
+
+import (
+	"fmt"
+	"os"
+	"runtime"
+	"runtime/debug"
+	"testing"
+	"time"
+
+	"pageload"
+)
+
+// This allows for Go's own heap and stacks, which the limit doesn't cover.
+const goAllowance = 2 << 20
+
+func TestThreadsThatTakeTurnsStayWithinTheLimit(t *testing.T) {
+	config := pageload.Config{
+		Regions:     regions(100),
+		Windows:     []pageload.Window{{Length: time.Minute, Step: time.Second}},
+		Percentiles: []float64{50},
+		MemoryLimit: 20 << 20,
+	}
+	threads := startThreads(t, 8)
+	s := startStream(t, config)
+	for _, onThread := range threads {
+		onThread(func() { s.pass(60, 1) })
+		s.expectWithinLimit()
+	}
+}
+
+func regions(count int) (names []string) {
+	for i := range count {
+		names = append(names, fmt.Sprint("region ", i))
+	}
+	return names
+}
+
+// startThreads returns a function for each thread, which runs a job there and waits for it.
+func startThreads(t *testing.T, count int) (threads []func(job func())) {
+	for range count {
+		jobs, done := make(chan func()), make(chan struct{})
+		t.Cleanup(func() { close(jobs) })
+		go func() {
+			runtime.LockOSThread()
+			for job := range jobs {
+				job()
+				done <- struct{}{}
+			}
+		}()
+		onThread := func(job func()) { jobs <- job; <-done }
+		onThread(runtime.GC) // What a thread needs for itself is then there before any measuring.
+		threads = append(threads, onThread)
+	}
+	return threads
+}
+
+type stream struct {
+	*testing.T
+	tracker     *pageload.Tracker
+	config      pageload.Config
+	now         time.Time
+	bytesBefore int64
+}
+
+func startStream(t *testing.T, config pageload.Config) *stream {
+	s := &stream{T: t, config: config, now: time.Unix(1_800_000_000, 0), bytesBefore: residentBytes(t)}
+	var err error
+	if s.tracker, err = pageload.New(config, s.now); err != nil {
+		t.Fatal(err)
+	}
+	t.Cleanup(s.tracker.Close)
+	return s
+}
+
+// pass lets some seconds go by, with so many loads in each.
+func (s *stream) pass(seconds, loads int) {
+	for range seconds {
+		for i := range loads {
+			load := pageload.Measurement{Region: s.config.Regions[0], At: s.now, LoadTime: time.Duration(i * i)}
+			if err := s.tracker.Record(load); err != nil {
+				s.Error(err)
+			}
+		}
+		s.now = s.now.Add(time.Second)
+		if _, err := s.tracker.Advance(s.now); err != nil {
+			s.Error(err)
+		}
+	}
+}
+
+func (s *stream) expectWithinLimit() {
+	if grown := residentBytes(s.T) - s.bytesBefore; grown > s.config.MemoryLimit+goAllowance {
+		s.Fatalf("the process grew by %d KB, for a limit of %d KB", grown>>10, s.config.MemoryLimit>>10)
+	}
+}
+
+func residentBytes(t *testing.T) int64 {
+	debug.FreeOSMemory()
+	text, err := os.ReadFile("/proc/self/statm")
+	if err != nil {
+		t.Fatal(err)
+	}
+	var mapped, resident, fromFiles int64
+	if _, err := fmt.Sscan(string(text), &mapped, &resident, &fromFiles); err != nil {
+		t.Fatal(err)
+	}
+	return (resident - fromFiles) * int64(os.Getpagesize())
+}
