@@ -6,9 +6,12 @@ package footprint
 
 import (
 	"fmt"
+	"math/rand/v2"
 	"os"
+	"os/exec"
 	"runtime"
 	"runtime/debug"
+	"strings"
 	"testing"
 	"time"
 
@@ -19,6 +22,9 @@ import (
 const goAllowance = 2 << 20
 
 func TestThreadsThatTakeTurnsStayWithinTheLimit(t *testing.T) {
+	if ranInOwnProcess(t) {
+		return
+	}
 	config := pageload.Config{
 		Regions:     regions(100),
 		Windows:     []pageload.Window{{Length: time.Minute, Step: time.Second}},
@@ -31,6 +37,60 @@ func TestThreadsThatTakeTurnsStayWithinTheLimit(t *testing.T) {
 		onThread(func() { s.pass(60, 1) })
 		s.expectWithinLimit()
 	}
+}
+
+// Busy and quiet stretches follow each other, each on any thread, with any settings.
+func TestNoStreamTakesTheProcessPastTheLimit(t *testing.T) {
+	for seed := range uint64(24) {
+		t.Run(fmt.Sprint(seed), func(t *testing.T) {
+			if ranInOwnProcess(t) {
+				return
+			}
+			random := rand.New(rand.NewPCG(seed, 5))
+			threads := startThreads(t, 1+random.IntN(12))
+			s := startStream(t, anyConfig(t, random))
+			for range 20 {
+				seconds, loads := 1+random.IntN(100), []int{0, 1, 1, 200}[random.IntN(4)]
+				threads[random.IntN(len(threads))](func() { s.pass(seconds, loads) })
+				s.expectWithinLimit()
+			}
+		})
+	}
+}
+
+// anyConfig sets the smallest limit that's allowed. Each histogram is then smaller than a page, so the
+// system counts all of it even while it's empty.
+func anyConfig(t *testing.T, random *rand.Rand) pageload.Config {
+	config := pageload.Config{
+		Regions:     regions(1 + random.IntN(200)),
+		Percentiles: []float64{50, 95, 99}[:random.IntN(4)],
+		MaxLateness: time.Duration(random.IntN(30)) * time.Second,
+	}
+	for range 1 + random.IntN(3) {
+		step := time.Duration(1+random.IntN(3)) * time.Second
+		config.Windows = append(config.Windows, pageload.Window{Length: step * time.Duration(1+random.IntN(40)), Step: step})
+	}
+
+	_, refusal := pageload.New(config, time.Now())
+	const format = "pageload: these settings need a memory limit of at least %d"
+	if _, err := fmt.Sscanf(refusal.Error(), format, &config.MemoryLimit); err != nil {
+		t.Fatal(refusal)
+	}
+	return config
+}
+
+// ranInOwnProcess runs the test again in a new process, where it can't use memory that another test
+// freed. In that process it returns false.
+func ranInOwnProcess(t *testing.T) bool {
+	if os.Getenv("FOOTPRINT_TEST") == t.Name() {
+		return false
+	}
+	child := exec.CommandContext(t.Context(), os.Args[0], "-test.run=^"+strings.ReplaceAll(t.Name(), "/", "$/^")+"$")
+	child.Env = append(os.Environ(), "FOOTPRINT_TEST="+t.Name())
+	if output, err := child.CombinedOutput(); err != nil {
+		t.Errorf("%v\n%s", err, output)
+	}
+	return true
 }
 
 func regions(count int) (names []string) {
