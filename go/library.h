@@ -1,12 +1,14 @@
 #include <stdlib.h>
 #include "lib/pageload.h"
+#include "pool.h"
 
 // The header defines these names as themselves, and cgo then finds them inconsistent between files.
 #undef pageload_IntList
 #undef pageload_WindowList
 
-// A tracker, and the heap that all of its calls have to use.
+// A tracker, the heap that all of its calls have to use, and the pool that the heap draws on.
 typedef struct {
+  Pool pool;
   pageload_Heap heap;
   pageload_Tracker tracker;
 } State;

@@ -73,6 +73,14 @@ func fillUp(t *testing.T, config Config, hardLimit int64) error {
 		}
 	}
 	t.Logf("%d of %d bytes are in use", tracker.state.heap.size, hardLimit)
+	return finishWithinLimit(tracker)
+}
+
+// A heap's cap leaves out the blocks' headers and the spare blocks, which the pool counts.
+func finishWithinLimit(tracker *Tracker) error {
+	if held := int64(tracker.state.pool.held); held > tracker.config.MemoryLimit {
+		return fmt.Errorf("its pool holds %d bytes", held)
+	}
 	_, err := tracker.Finish()
 	return err
 }
@@ -150,8 +158,7 @@ func fillEveryHistogram(t *testing.T, config Config) error {
 			return err
 		}
 	}
-	_, err := tracker.Finish()
-	return err
+	return finishWithinLimit(tracker)
 }
 
 // This also shows that the tests above would notice a tracker that went over its limit.

@@ -54,8 +54,7 @@ func New(config Config, now time.Time) (*Tracker, error) {
 	config.Regions = slices.Clone(config.Regions)
 	config.Windows = slices.Clone(config.Windows)
 	config.Percentiles = slices.Clone(config.Percentiles)
-	t := &Tracker{config: config, regionNumbers: regionNumbers}
-	t.state = (*C.State)(C.calloc(1, C.sizeof_State))
+	t := &Tracker{config: config, regionNumbers: regionNumbers, state: newState(config.MemoryLimit)}
 
 	var result C.pageload_TrackerOrConfigError
 	err = t.call(func(state *C.State) C.pageload_TryStatus {
@@ -72,6 +71,18 @@ func New(config Config, now time.Time) (*Tracker, error) {
 	return t, nil
 }
 
+// newState returns nil if the machine is out of memory.
+func newState(memoryLimit int64) *C.State {
+	state := (*C.State)(C.calloc(1, C.sizeof_State))
+	if state != nil {
+		state.pool.limit = C.size_t(memoryLimit)
+		state.heap.context = unsafe.Pointer(&state.pool)
+		state.heap.allocate = (*[0]byte)(C.pageload_pool_allocate)
+		state.heap.release = (*[0]byte)(C.pageload_pool_release)
+	}
+	return state
+}
+
 // Close frees the Tracker, and drops whatever it hasn't reported. It may be called more than once.
 func (t *Tracker) Close() {
 	t.mutex.Lock()
@@ -82,6 +93,7 @@ func (t *Tracker) Close() {
 func (t *Tracker) free() {
 	if t.state != nil {
 		C.pageload_free_heap(&t.state.heap)
+		C.pageload_pool_free_spares(&t.state.pool)
 		C.free(unsafe.Pointer(t.state))
 		t.state = nil
 	}

@@ -25,14 +25,8 @@ func TestThreadsThatTakeTurnsStayWithinTheLimit(t *testing.T) {
 	if ranInOwnProcess(t) {
 		return
 	}
-	config := pageload.Config{
-		Regions:     regions(100),
-		Windows:     []pageload.Window{{Length: time.Minute, Step: time.Second}},
-		Percentiles: []float64{50},
-		MemoryLimit: 20 << 20,
-	}
 	threads := startThreads(t, 8)
-	s := startStream(t, config)
+	s := startStream(t, lastMinute())
 	for _, onThread := range threads {
 		onThread(func() { s.pass(60, 1) })
 		s.expectWithinLimit()
@@ -55,6 +49,35 @@ func TestNoStreamTakesTheProcessPastTheLimit(t *testing.T) {
 				s.expectWithinLimit()
 			}
 		})
+	}
+}
+
+func TestATrackerThatEndsGivesItsMemoryBack(t *testing.T) {
+	if ranInOwnProcess(t) {
+		return
+	}
+	runtime.LockOSThread()
+	bytesBefore := residentBytes(t)
+	for round := range 6 {
+		s := startStream(t, lastMinute())
+		s.bytesBefore = bytesBefore
+		s.pass(60, 1)
+		s.pass(30, 0)
+		s.expectWithinLimit()
+		if round%2 == 0 {
+			s.tracker.Close()
+		} else if _, err := s.tracker.Finish(); err != nil {
+			t.Fatal(err)
+		}
+	}
+}
+
+func lastMinute() pageload.Config {
+	return pageload.Config{
+		Regions:     regions(100),
+		Windows:     []pageload.Window{{Length: time.Minute, Step: time.Second}},
+		Percentiles: []float64{50},
+		MemoryLimit: 20 << 20,
 	}
 }
 
