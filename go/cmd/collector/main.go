@@ -102,7 +102,7 @@ func printReport(out io.Writer, report pageload.Report, regions []string) error 
 }
 
 func printSummary(table io.Writer, name string, summary pageload.Summary) {
-	fmt.Fprintf(table, "  %s\tloads %d\ttimeouts %d\terror %.3g%%",
+	fmt.Fprintf(table, "  %s\tloads %d\ttimeouts %d\terror %g%%",
 		name, summary.Count, summary.Timeouts, 100*summary.RelativeError)
 	for _, estimate := range summary.Estimates {
 		fmt.Fprint(table, "\t", estimate)

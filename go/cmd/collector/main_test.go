@@ -58,9 +58,9 @@ func TestPostedLoadsArePrintedOnShutdown(t *testing.T) {
 		t.Fatal(err)
 	}
 	want := `
-  overall  loads 3  timeouts 2  error 0.781%  p50 at least 30s
-  eu       loads 1  timeouts 0  error 0.781%  p50 too few (needs 2)
-  us       loads 2  timeouts 2  error 0.781%  p50 at least 30s
+  overall  loads 3  timeouts 2  error 0.78125%  p50 at least 30s
+  eu       loads 1  timeouts 0  error 0.78125%  p50 too few (needs 2)
+  us       loads 2  timeouts 2  error 0.78125%  p50 at least 30s
 `
 	if _, table, _ := strings.Cut(out.String(), " (partial)"); table != want {
 		t.Errorf("got\n%swant%s", &out, want)
