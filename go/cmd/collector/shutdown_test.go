@@ -23,6 +23,18 @@ func TestASlowReadersLoadIsCountedDuringShutdown(t *testing.T) {
 	}
 }
 
+// A request may take up to 10 seconds, and the shutdown may come before it ends or after.
+func TestALoadIsPrintedOnceWheneverTheCollectorStops(t *testing.T) {
+	for sendAfter := time.Duration(0); sendAfter < 10*time.Second; sendAfter += 900 * time.Millisecond {
+		for stopAfter := time.Millisecond; stopAfter < 20*time.Second; stopAfter += 700 * time.Millisecond {
+			reply, printed := postSlowly(t, sendAfter, stopAfter)
+			if times := strings.Count(printed, "overall  loads 1 "); reply != "accepted 1 of 1\n" || times != 1 {
+				t.Errorf("sent after %v, stopped after %v: got %q, and %d reports of it", sendAfter, stopAfter, reply, times)
+			}
+		}
+	}
+}
+
 // postSlowly begins a request as a collector starts, and sends its one load after sendAfter. The
 // collector is told to stop after stopAfter.
 func postSlowly(t *testing.T, sendAfter, stopAfter time.Duration) (reply, printed string) {
