@@ -21,6 +21,12 @@ import (
 	"pageload"
 )
 
+const (
+	readTimeout = 10 * time.Second
+	// This leaves time to answer the slowest request, and for Shutdown, which polls, to see it end.
+	shutdownGrace = readTimeout + 2*time.Second
+)
+
 func main() {
 	address := flag.String("listen", "127.0.0.1:8080", "the address to listen on")
 	regions := flag.String("regions", "eu,us,asia", "the regions, separated by commas")
@@ -57,10 +63,10 @@ func run(ctx context.Context, config pageload.Config, listener net.Listener, out
 	}
 	defer tracker.Close()
 
-	server := &http.Server{Handler: routes(tracker), ReadTimeout: 10 * time.Second}
+	server := &http.Server{Handler: routes(tracker), ReadTimeout: readTimeout}
 	defer server.Close()
-	failed := make(chan error, 1)
-	go func() { failed <- server.Serve(listener) }()
+	ended := make(chan error, 1)
+	go func() { ended <- serve(ctx, server, listener) }()
 
 	show := func(reports []pageload.Report, err error) error {
 		for _, report := range reports {
@@ -69,6 +75,7 @@ func run(ctx context.Context, config pageload.Config, listener net.Listener, out
 		return err
 	}
 
+	// The clock has to move for as long as loads can arrive, or they'd be refused as ahead of it.
 	ticks := time.Tick(time.Second)
 	for {
 		select {
@@ -76,13 +83,23 @@ func run(ctx context.Context, config pageload.Config, listener net.Listener, out
 			if err := show(tracker.Advance(time.Now())); err != nil {
 				return err
 			}
-		case err := <-failed:
+		case err := <-ended:
 			return errors.Join(err, show(tracker.Finish()))
-		case <-ctx.Done():
-			grace, cancel := context.WithTimeout(context.Background(), 10*time.Second)
-			defer cancel()
-			return errors.Join(server.Shutdown(grace), show(tracker.Finish()))
 		}
+	}
+}
+
+// serve takes requests until ctx ends, and then waits for those that are in progress.
+func serve(ctx context.Context, server *http.Server, listener net.Listener) error {
+	failed := make(chan error, 1)
+	go func() { failed <- server.Serve(listener) }()
+	select {
+	case err := <-failed:
+		return err
+	case <-ctx.Done():
+		grace, cancel := context.WithTimeout(context.Background(), shutdownGrace)
+		defer cancel()
+		return server.Shutdown(grace)
 	}
 }
 
