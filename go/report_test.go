@@ -101,3 +101,14 @@ func TestNothingIsLostOrCountedTwiceAcrossGoroutines(t *testing.T) {
 		t.Errorf("%d were accepted, and %d reported", accepted.Load(), reported.Load())
 	}
 }
+
+func TestAWindowThatBeganJustBeforeTheTrackerIsPartial(t *testing.T) {
+	tracker, err := New(minutes(), noon.Add(time.Nanosecond))
+	if err != nil {
+		t.Fatal(err)
+	}
+	defer tracker.Close()
+	if reports, err := tracker.Advance(noon.Add(time.Minute)); err != nil || len(reports) != 1 || !reports[0].Partial {
+		t.Errorf("got %+v and %v", reports, err)
+	}
+}
