@@ -85,7 +85,7 @@ func startStream(t *testing.T, random *rand.Rand, seen map[string]bool) *stream 
 	if random.IntN(10) == 0 {
 		s.config.MemoryLimit, s.buckets = math.MaxInt64, math.MaxInt
 	}
-	s.started = time.Unix(anySize(random, 37), 1000*anySize(random, 19)).In(time.FixedZone("", -5*3600))
+	s.started = time.Unix(anySize(random, 37), anySize(random, 30)).In(time.FixedZone("", -5*3600))
 	s.now = s.started
 	for _, window := range s.config.Windows {
 		s.reportedTo[window] = roundDown(s.earliest(), window.Step)
