@@ -123,5 +123,9 @@ func toMoment(now time.Time) (C.pageload_Moment, error) {
 	if year := now.UTC().Year(); year < 1970 || year > 9999 {
 		return 0, fmt.Errorf("pageload: the clock's year is %d, and not from 1970 to 9999", year)
 	}
-	return C.pageload_Moment(now.UnixMicro()), nil
+
+	// A Moment is in microseconds. This keeps the time in its own second, and past that second's start
+	// if it was, which is what makes a first window partial.
+	micros := min((now.Nanosecond()+999)/1000, 999_999)
+	return C.pageload_Moment(now.Unix()*1e6 + int64(micros)), nil
 }
