@@ -28,6 +28,7 @@ pub unique type Tracker { started: Moment, now: Moment, timeline: Timeline }
   }
 
 export fn Tracker.new(config: Config, now: Moment) -> Tracker fails ConfigError {
+  claim succeeds == config.is_usable()
   claim if succeeds {
     result.started == now
       and result.now == now

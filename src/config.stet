@@ -44,13 +44,7 @@ ConfigError is Shown {
 // Checks the settings, and returns how many buckets each histogram may have. Every histogram that
 // could ever exist at once gets an equal share, so a busy one can't starve the others.
 pub fn Config.histogram_capacity(self) -> Capacity fails ConfigError {
-  claim succeeds
-    == (@region_count > 0
-      and @windows.size > 0
-      and @windows.all(
-        window => 0 < window.step <= window.length and window.length % window.step == 0
-      )
-      and @bytes_for(@most_panes(), 64) <= @memory_limit)
+  claim succeeds == @is_usable()
   claim if succeeds { @bytes_for(@most_panes(), result) <= @memory_limit }
 
   // No histogram is made coarser than the limit calls for.
@@ -103,6 +97,15 @@ fn Config.most_histograms(self) -> i128 {
 
 // The claims are written in terms of these, which share no function or constant with the code
 // above, so that a slip there can't change the claims with it.
+
+pub spec fn Config.is_usable(self) -> Bool {
+  @region_count > 0
+    and @windows.size > 0
+    and @windows.all(
+      window => 0 < window.step <= window.length and window.length % window.step == 0
+    )
+    and @bytes_for(@most_panes(), 64) <= @memory_limit
+}
 
 // What a tracker is charged for while it has so many panes and is making a report.
 pub spec fn Config.bytes_for(self, pane_count: Int, capacity: Int) -> Int {

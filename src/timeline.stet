@@ -84,6 +84,7 @@ pub proof fn stays_within_its_limit(timeline: Timeline) {
 }
 
 pub fn Timeline.new(config: Config, first_second: Int) -> Timeline fails ConfigError {
+  claim succeeds == config.is_usable()
   claim if succeeds {
     result.config == config
       and result.first_second == first_second
