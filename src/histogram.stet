@@ -204,13 +204,27 @@ pub spec fn most_by(buckets: [Bucket], time: Int) -> Int {
   )
 }
 
+// The fewest loads that can have finished or been cut off by `time`, going by the buckets.
+pub spec fn fewest_ended_by(buckets: [Bucket], time: Int) -> Int {
+  buckets.sum(bucket => if bucket.high <= time { bucket.finished + bucket.timed_out } else { 0 })
+}
+
+// The most loads that can have been seen to finish by `time`, going by the buckets.
+pub spec fn most_seen_by(buckets: [Bucket], time: Int) -> Int {
+  buckets.sum(bucket => if bucket.low <= time { Int(bucket.finished) } else { 0 })
+}
+
 // The buckets count these loads exactly, and nothing that they say of their times is false.
 pub spec fn describes(buckets: [Bucket], loads: [Load]) -> Bool {
   total(buckets) == loads.size
     and total_timeouts(buckets) == loads.count(load => load.timed_out)
     and every time: Int {
-      fewest_by(buckets, time) <= loads.count(load => not load.timed_out and load.time <= time)
-        and loads.count(load => load.time <= time) <= most_by(buckets, time)
+      fewest_by(buckets, time)
+          <= loads.count(load => not load.timed_out and load.time <= time)
+          <= most_seen_by(buckets, time)
+        and fewest_ended_by(buckets, time)
+          <= loads.count(load => load.time <= time)
+          <= most_by(buckets, time)
     }
 }
 
@@ -221,6 +235,8 @@ spec fn covers(whole: [Bucket], a: [Bucket], b: [Bucket]) -> Bool {
     and every time: Int {
       fewest_by(whole, time) <= fewest_by(a, time) + fewest_by(b, time)
         and most_by(a, time) + most_by(b, time) <= most_by(whole, time)
+        and fewest_ended_by(whole, time) <= fewest_ended_by(a, time) + fewest_ended_by(b, time)
+        and most_seen_by(a, time) + most_seen_by(b, time) <= most_seen_by(whole, time)
     }
 }
 

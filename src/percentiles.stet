@@ -3,7 +3,8 @@ part proofs/percentiles
 
 import ./grid { Nanoseconds, Precision }
 import ./histogram {
-  Bucket, Histogram, Load, describes, fewest_by, fits_grid, most_by, total, total_timeouts,
+  Bucket, Histogram, Load, describes, fewest_by, fewest_ended_by, fits_grid, most_by, most_seen_by,
+  total, total_timeouts,
 }
 
 pub const million = 1_000_000
@@ -24,6 +25,7 @@ pub type Estimate =
 
 pub fn estimate(histogram: Histogram, percentile: Percentile) -> Estimate {
   claim result.is_right_for(histogram.loads, percentile)
+  claim result.is_tight_for(histogram.loads, percentile, histogram.precision)
   claim if histogram.loads.count(load => load.timed_out) == 0 {
     result.is_within(histogram.precision)
   }
@@ -82,6 +84,14 @@ fn range_at(histogram: Histogram, rank: Int) -> Estimate {
     }
   }
 
+  claim histogram.loads.count(load => load.time <= plus_error(result.low(), histogram.precision))
+    >= rank
+  claim if result is :between(bounds) {
+    histogram.loads.count(
+      load => not load.timed_out and plus_error(load.time, histogram.precision) < bounds.high
+    ) < rank
+  }
+
   spec buckets = histogram.buckets
   proof buckets_are_apart(buckets, histogram.precision)
   prove every bucket in buckets {
@@ -91,7 +101,9 @@ fn range_at(histogram: Histogram, rank: Int) -> Estimate {
   }
 
   low = lower_bound(histogram.buckets, rank) else panic("a rank is never above the count")
+  proof low_end_is_tight(histogram, rank, low)
   high = upper_bound(histogram.buckets, rank) else return :at_least(low)
+  proof high_end_is_tight(histogram, rank, high)
   :between(Bounds { low, high })
 }
 
@@ -102,6 +114,10 @@ fn lower_bound(buckets: [Bucket], rank: Int) -> Nanoseconds? {
   claim (result is none) == (total(buckets) < rank)
   claim if result is some(low) {
     every time: Int { time >= low or most_by(buckets, time) < rank }
+  }
+
+  claim if result is some(low) {
+    any at in 0..buckets.size { total(buckets[..at + 1]) >= rank and low >= buckets[at].low }
   }
 
   claim if result is some(low) and total_timeouts(buckets) == 0 {
@@ -180,6 +196,37 @@ pub spec fn Estimate.is_within(self, precision: Precision) -> Bool {
     true
   }
 }
+
+// Each end is within the error of a value that the percentile could truly have: the low end if
+// every timeout was just about to finish, and the high end if none ever would have.
+pub spec fn Estimate.is_tight_for(
+  self,
+  loads: [Load],
+  percentile: Int,
+  precision: Precision,
+) -> Bool {
+  if self is :too_few(_) { return true }
+
+  share = percentile * loads.size
+  loads.count(load => load.time <= plus_error(@low(), precision)) * million >= share
+    and if self is :between(bounds) {
+      loads.count(load => not load.timed_out and plus_error(load.time, precision) < bounds.high)
+          * million
+        < share
+    } else {
+      true
+    }
+}
+
+spec fn Estimate.low(self) -> Nanoseconds {
+  match self {
+    :too_few(_) => 0
+    :between(bounds) => bounds.low
+    :at_least(low) => low
+  }
+}
+
+spec fn plus_error(time: Nanoseconds, precision: Precision) -> Int { time + (time >> precision) }
 
 pub spec fn is_enough(count: Int, percentile: Int) -> Bool {
   count * percentile >= million and count * (million - percentile) >= million

@@ -98,5 +98,8 @@ spec fn Summary.is_right_for(self, loads: [Load], wanted: [Percentile]) -> Bool 
     and any precision: Precision {
       @relative_error * F64(1 << precision) == 1.0
         and (@timeouts > 0 or every range in @estimates { range.is_within(precision) })
+        and every at, percentile in wanted {
+          @estimates[at].is_tight_for(loads, percentile, precision)
+        }
     }
 }

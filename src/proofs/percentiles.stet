@@ -40,6 +40,62 @@ proof fn few_may_finish_before(buckets: [Bucket], at: Int) {
   }
 }
 
+proof fn error_keeps_order(a: Nanoseconds, b: Nanoseconds, precision: Precision) {
+  claim if a <= b { plus_error(a, precision) <= plus_error(b, precision) } by { cases precision }
+}
+
+proof fn low_end_is_tight(histogram: Histogram, rank: Int, low: Nanoseconds) {
+  spec buckets = histogram.buckets
+  spec reach = plus_error(low, histogram.precision)
+
+  claim every at in 0..buckets.size {
+    if total(buckets[..at + 1]) >= rank and low >= buckets[at].low {
+      histogram.loads.count(load => load.time <= reach) >= rank
+    }
+  } by {
+    buckets_are_apart(buckets, histogram.precision)
+    grid.cells_are_narrow(buckets[at].low, buckets[at].high, histogram.precision)
+    error_keeps_order(buckets[at].low, low, histogram.precision)
+    earlier_ones_have_ended(buckets, at, reach)
+  }
+}
+
+proof fn earlier_ones_have_ended(buckets: [Bucket], at: Int, time: Int) {
+  require are_apart(buckets), 0 <= at < buckets.size, buckets[at].high <= time
+
+  claim fewest_ended_by(buckets, time) >= total(buckets[..at + 1])
+}
+
+proof fn high_end_is_tight(histogram: Histogram, rank: Int, high: Nanoseconds) {
+  spec buckets = histogram.buckets
+  spec precision = histogram.precision
+
+  claim every at in 0..buckets.size {
+    if has_finisher(buckets, at, rank) and high == buckets[at].high {
+      histogram.loads.count(load => not load.timed_out and plus_error(load.time, precision) < high)
+        < rank
+    }
+  } by {
+    buckets_are_apart(buckets, precision)
+    grid.cells_are_narrow(buckets[at].low, high, precision)
+    prove every load in histogram.loads {
+      load.time < buckets[at].low or plus_error(load.time, precision) >= high
+    } by {
+      error_keeps_order(buckets[at].low, load.time, precision)
+    }
+
+    later_ones_are_unseen(buckets, at, buckets[at].low - 1)
+    prove histogram.loads.count(load => not load.timed_out and load.time <= buckets[at].low - 1)
+      < rank
+  }
+}
+
+proof fn later_ones_are_unseen(buckets: [Bucket], at: Int, time: Int) {
+  require are_apart(buckets), 0 <= at < buckets.size, time < buckets[at].low
+
+  claim most_seen_by(buckets, time) <= total_finished(buckets[..at])
+}
+
 proof fn true_count_is_bounded(loads: [Load], times: [Int], time: Int) {
   require could_have_taken(loads, times)
 
