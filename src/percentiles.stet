@@ -167,7 +167,11 @@ fn upper_bound(buckets: [Bucket], rank: Int) -> Nanoseconds? {
 
 pub spec fn Estimate.is_right_for(self, loads: [Load], percentile: Int) -> Bool {
   finished = loads.size - loads.count(load => load.timed_out)
-  if self is :too_few(_) { return not is_enough(loads.size, percentile) }
+  if self is :too_few(needed) {
+    return not is_enough(loads.size, percentile)
+      and is_enough(needed, percentile)
+      and not is_enough(needed - 1, percentile)
+  }
 
   is_enough(loads.size, percentile)
     and (self is :at_least(_)) == (finished * million < percentile * loads.size)
