@@ -16,6 +16,7 @@ pub unique type Tracker { started: Moment, now: Moment, timeline: Timeline }
       }
     }
   }
+  claim every report in @timeline.reported { report.is_partial == @may_have_missed_some(report) }
   claim every second in @timeline.open_seconds {
     -Int(@timeline.config.max_lateness)
       <= second.start - @now.seconds()
@@ -92,7 +93,11 @@ export fn Tracker.finish(take self, emit: fn(Report)) {
   timeline.close_all(now, watched, emit)
 
   // This stands in for a claim, which couldn't speak of a tracker that's gone.
-  prove timeline.has_reported_everything() and timeline.accepted == old @timeline.accepted
+  prove timeline.has_reported_everything()
+    and timeline.accepted == old @timeline.accepted
+    and every report in timeline.reported {
+      report.is_partial == (old self).may_have_missed_some(report)
+    }
 }
 
 fn Tracker.first_open_second(self, now: Moment) -> Int {
@@ -122,6 +127,12 @@ spec fn Tracker.is_right_verdict(self, measurement: Measurement, verdict: Verdic
     :too_late => @now.seconds() - measurement.second > config.max_lateness
     :too_early => measurement.second - @now.seconds() > config.max_lead
   }
+}
+
+// The report begins before the tracker did, or its last second could still get measurements.
+spec fn Tracker.may_have_missed_some(self, report: Report) -> Bool {
+  report.start * 1_000_000 < @started.micros()
+    or @now.seconds() - (report.end - 1) <= @timeline.config.max_lateness
 }
 
 // No measurement, whatever its timestamp, moves the clock or closes a window.

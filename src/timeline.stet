@@ -121,6 +121,7 @@ pub fn Timeline.close_before(edit self, until: Int, watched: Watched, emit: fn(R
   claim every series in @all_series { series.end > until }
   claim every second in @open_seconds { second.start >= until }
   claim is_end_of(@open_seconds, old @open_seconds)
+  claim if are_marked(old @reported, watched) { are_marked(@reported, watched) }
 
   while not @open_seconds.is_empty() and @open_seconds[0].start < until {
     @close_windows(@open_seconds[0].start, watched, emit)
@@ -134,6 +135,7 @@ pub fn Timeline.close_before(edit self, until: Int, watched: Watched, emit: fn(R
 pub fn Timeline.close_all(edit self, now: Int, watched: Watched, emit: fn(Report)) {
   claim @config == old @config and @accepted == old @accepted
   claim @has_reported_everything()
+  claim if are_marked(old @reported, watched) { are_marked(@reported, watched) }
 
   var until = now
   if @open_seconds.last() is some(newest) { until = max(until, newest.start + 1) }
@@ -164,6 +166,7 @@ fn Timeline.close_windows(edit self, until: Int, watched: Watched, emit: fn(Repo
 
   claim @has_closed_no_further(old self, until) and identical(@open_seconds, old @open_seconds)
   claim every series in @all_series { series.end > until }
+  claim if are_marked(old @reported, watched) { are_marked(@reported, watched) }
 
   for window in 0..@all_series.size {
     while @all_series[window].end <= until {
@@ -182,6 +185,7 @@ fn Timeline.close_window(edit self, window: Size, until: Int, watched: Watched, 
   claim every at, series in @all_series { at == window or identical(series, (old @all_series)[at]) }
   claim @all_series[window].closed_until() >= (old @all_series)[window].end
   claim @all_series[window].rolled_in == (old @all_series)[window].rolled_in
+  claim if are_marked(old @reported, watched) { are_marked(@reported, watched) }
 
   spec before = self
   closed = @all_series[window].close(until, @config.percentiles)
@@ -217,6 +221,13 @@ pub spec fn Report.is_right_for(self, accepted: [Measurement], config: Config) -
     and (@window_count == 1 or (@window_count > 1 and covered.size == 0))
     and @end % max(window.step, 1) == 0
     and @end - @start == window.length + (@window_count - 1) * window.step
+}
+
+// Just the reports that reach outside the watched seconds are marked partial.
+pub spec fn are_marked(reports: [Report], watched: Watched) -> Bool {
+  every report in reports {
+    report.is_partial == (report.start < watched.start or report.end > watched.end)
+  }
 }
 
 // Counts the reports that stand for the window which ends at `end`, of the Config's window at `at`.
