@@ -108,4 +108,18 @@ test "finishing reports what's still open, even ahead of the clock, as partial" 
   expect reports.all(report => report.is_partial)
 }
 
+test "finishing slides a window on only for a load that it has yet to report" {
+  sliding = Config { ..minutes, windows: [Window { length: 60, step: 10 }], max_lateness: 0 }
+  var tracker = Tracker.new(sliding, at(600))
+  expect tracker.record(load_at(600)) == :accepted
+  expect spans_and_counts(tracker.reports_at(610)) == [(550, 610, 1)]
+
+  if each(false, true) {
+    expect tracker.record(load_at(610)) == :accepted
+    expect spans_and_counts(tracker.final_reports()) == [(560, 620, 2)]
+  } else {
+    expect tracker.final_reports().is_empty()
+  }
+}
+
 expect Tracker.new(minutes, at(630)).final_reports().is_empty()
