@@ -170,6 +170,7 @@ fn Timeline.close_windows(edit self, until: Int, watched: Watched, emit: fn(Repo
 
   for window in 0..@all_series.size {
     while @all_series[window].end <= until {
+      // Closing this window leaves the earlier ones as they were.
       invariant every at in 0..window { @all_series[at].end > until }
 
       @close_window(window, until, watched, emit)

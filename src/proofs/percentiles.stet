@@ -40,10 +40,6 @@ proof fn few_may_finish_before(buckets: [Bucket], at: Int) {
   }
 }
 
-proof fn error_keeps_order(a: Nanoseconds, b: Nanoseconds, precision: Precision) {
-  claim if a <= b { plus_error(a, precision) <= plus_error(b, precision) } by { cases precision }
-}
-
 proof fn low_end_is_tight(histogram: Histogram, rank: Int, low: Nanoseconds) {
   spec buckets = histogram.buckets
   spec reach = plus_error(low, histogram.precision)
@@ -55,7 +51,6 @@ proof fn low_end_is_tight(histogram: Histogram, rank: Int, low: Nanoseconds) {
   } by {
     buckets_are_apart(buckets, histogram.precision)
     grid.cells_are_narrow(buckets[at].low, buckets[at].high, histogram.precision)
-    error_keeps_order(buckets[at].low, low, histogram.precision)
     earlier_ones_have_ended(buckets, at, reach)
   }
 }
@@ -78,12 +73,6 @@ proof fn high_end_is_tight(histogram: Histogram, rank: Int, high: Nanoseconds) {
   } by {
     buckets_are_apart(buckets, precision)
     grid.cells_are_narrow(buckets[at].low, high, precision)
-    prove every load in histogram.loads {
-      load.time < buckets[at].low or plus_error(load.time, precision) >= high
-    } by {
-      error_keeps_order(buckets[at].low, load.time, precision)
-    }
-
     later_ones_are_unseen(buckets, at, buckets[at].low - 1)
     prove histogram.loads.count(load => not load.timed_out and load.time <= buckets[at].low - 1)
       < rank
