@@ -52,6 +52,35 @@ func TestNoStreamTakesTheProcessPastTheLimit(t *testing.T) {
 	}
 }
 
+func TestLargeHistogramsThatAreFullStayWithinTheLimit(t *testing.T) {
+	fillAThousandHistograms(t, 126<<20)
+}
+
+// fillAThousandHistograms gives each open second a load in every bucket that there could be.
+func fillAThousandHistograms(t *testing.T, memoryLimit int64) {
+	if ranInOwnProcess(t) {
+		return
+	}
+	s := startStream(t, pageload.Config{
+		Regions:     regions(1),
+		Windows:     []pageload.Window{{Length: time.Second, Step: time.Second}},
+		MaxLead:     999 * time.Second,
+		MemoryLimit: memoryLimit,
+	})
+	batch := make([]pageload.Measurement, 128)
+	for at := s.now; at.Sub(s.now) <= s.config.MaxLead; at = at.Add(time.Second) {
+		for doubling := range 56 {
+			for i := range batch {
+				batch[i] = pageload.Measurement{Region: s.config.Regions[0], At: at, LoadTime: time.Duration(128+i) << doubling}
+			}
+			if refusals, err := s.tracker.RecordAll(batch); refusals != nil || err != nil {
+				t.Fatal(refusals, err)
+			}
+		}
+	}
+	s.expectWithinLimit()
+}
+
 func TestATrackerThatEndsGivesItsMemoryBack(t *testing.T) {
 	if ranInOwnProcess(t) {
 		return
