@@ -56,6 +56,14 @@ func TestLargeHistogramsThatAreFullStayWithinTheLimit(t *testing.T) {
 	fillAThousandHistograms(t, 126<<20)
 }
 
+// The limits go from about the smallest that's allowed to the largest that these settings can use.
+func TestFullHistogramsOfAnySizeStayWithinTheLimit(t *testing.T) {
+	random := rand.New(rand.NewPCG(6, 6))
+	for limit := int64(3 << 20); limit < 290<<20; limit += random.Int64N(50 << 20) {
+		t.Run(fmt.Sprint(limit), func(t *testing.T) { fillAThousandHistograms(t, limit) })
+	}
+}
+
 // fillAThousandHistograms gives each open second a load in every bucket that there could be.
 func fillAThousandHistograms(t *testing.T, memoryLimit int64) {
 	if ranInOwnProcess(t) {
