@@ -59,8 +59,16 @@ pub fn Config.histogram_capacity(self) -> Capacity fails ConfigError {
   needed = Int.of(@peak_bytes(grid.coarsest_cell_count)) else fail :too_large
   if @memory_limit < needed { fail :too_little_memory(needed) }
 
-  more_buckets = i128(@memory_limit - needed) / (@most_histograms() * bucket_bytes)
-  min(grid.coarsest_cell_count + Int(more_buckets), grid.finest_cell_count)
+  capacity_with(Int(i128(@memory_limit - needed) / @most_histograms()))
+}
+
+// Returns the capacity of a histogram that may cost so much more than the smallest one.
+fn capacity_with(more_bytes: Int) -> Capacity {
+  require more_bytes >= 0
+
+  small = min(grid.coarsest_cell_count + more_bytes / bucket_bytes, most_unpaged_buckets)
+  paged = grid.coarsest_cell_count + (more_bytes - page_bytes) / bucket_bytes
+  min(max(small, paged), grid.finest_cell_count)
 }
 
 pub fn Window.is_valid(self) -> Bool { 0 < @step <= @length and @length % @step == 0 }
@@ -74,11 +82,16 @@ const window_overhead = 256
 const estimate_bytes = 64
 const tracker_overhead = 4096
 
+// malloc rounds a block of 128 KB or more up to whole pages.
+const most_unpaged_buckets = 3200
+const page_bytes = 4096
+
 // Returns the most memory that a tracker can use, including the one report that it's making.
 fn Config.peak_bytes(self, capacity: Capacity) -> i128 {
   claim result == @bytes_for(@most_panes(), capacity)
 
-  histogram_bytes = i128(histogram_overhead + (capacity + 1) * bucket_bytes)
+  rounding = if capacity > most_unpaged_buckets { page_bytes } else { 0 }
+  histogram_bytes = i128(histogram_overhead + (capacity + 1) * bucket_bytes + rounding)
   estimates = (i128(@region_count) + 1) * i128(@percentiles.size + 2)
   tracker_overhead
     + i128(@windows.size) * window_overhead
@@ -110,7 +123,7 @@ pub spec fn Config.is_usable(self) -> Bool {
 // What a tracker is charged for while it has so many panes and is making a report.
 pub spec fn Config.bytes_for(self, pane_count: Int, capacity: Int) -> Int {
   histograms = pane_count * @region_count + 3
-  histograms * (256 + 40 * (capacity + 1))
+  histograms * (256 + 40 * (capacity + 1) + if capacity > 3200 { 4096 } else { 0 })
     + 64 * (@region_count + 1) * (@percentiles.size + 2)
     + 256 * @windows.size
     + 4096

@@ -32,6 +32,11 @@ test "histograms get as many buckets as the limit allows, until they have no use
   expect capacity_within(Int.max_value()) == grid.finest_cell_count
 }
 
+test "a histogram only grows past 3,200 buckets once there's a page to spare for it" {
+  limit = Int(newsroom.peak_bytes(3200) + newsroom.most_histograms() * (4096 + 40))
+  expect capacity_within(limit - 1) == 3200 and capacity_within(limit) == 3201
+}
+
 test "the largest settings are refused, and don't overflow" {
   most = u32.max_value()
   huge = Config { ..newsroom, region_count: most, windows: [Window { length: most, step: 1 }] }
