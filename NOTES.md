@@ -1,15 +1,8 @@
 # Notes
 
 ## Open questions about the spec
-- **What is "too few"?** Taken as: less than one measurement's worth lies beyond the percentile. So p50 needs 2, p99 (and p1) needs 100, and p99.9 needs 1,000.
-- **Which percentile is the "true" one?** Taken as nearest rank: the shortest time within which at least that share of the loads ended. Nothing is interpolated.
-- **Do "rolling" windows overlap?** Either, as the caller chooses. A window has a length and a step, such as the last minute, every 10 seconds.
-- **What closes a window?** The collector's clock, and never a measurement's timestamp, so that one reader with a wrong clock can't close everyone's windows.
-- **Are the regions known in advance?** Taken as yes, since memory couldn't be fixed otherwise.
-- **Should a tracker recover from a clock that jumps forward by mistake?** Taken as no, since the clock never moves back: after one reading that's a day ahead, every load is refused as too late for a day, unless the caller makes a new tracker. It could instead refuse a jump of more than some setting, or start again and report some windows twice.
-- **May the same window be listed twice?** Taken as yes, and each is then reported, so a caller that adds up reports counts its loads twice. It could be refused, as a repeated region is.
-- **What should the collector do while its output is blocked?** It waits, and so does its clock, so after 5 seconds it refuses loads as ahead of the clock. It could keep counting them, and drop reports instead.
-- **Should the collector refuse a field that it doesn't know?** It ignores one, so a timeout that's sent as `timedOut`, and not `timed_out`, counts as a load that finished. Refusing would break browsers that send more fields.
+- **What if a parcel claims more loads than the receiver could add up?** Forged counts mustn't overflow, so it's refused as damaged if it has more than 2^62 / (sources × seconds in the longest window). That's over 10^12 in one second for 1,000 sources and an hour, but only a million for 1,000 sources and the longest window there can be, 136 years. Wider counts would avoid the limit, and cost every tracker 40% more memory.
+- **What if two trackers use one name, as when a sender restarts?** Taken as one source, whose first parcel for a second wins. If the old tracker had accepted loads timed after the new one began, and their parcel is lost or comes second, a report lacks them and names no source. A sender that waits out `MaxLead` before it restarts avoids that. Parcels could instead say which run they're from.
 
 ## Rules that must always hold
 1. The true percentile of the accepted measurements lies within the reported range, however long the loads that timed out would really have taken.
@@ -17,13 +10,31 @@
 3. Regional counts add up exactly to the overall count.
 4. A window with too few measurements for a percentile says so, and one with enough gives a range.
 5. An accepted measurement is counted once in each window that covers its timestamp, and in no other. A refused one is counted nowhere, and the caller is told why.
-6. Memory stays within the limit that I set, however long the stream runs, and no measurement is dropped to keep it there.
+6. Memory stays within the limit that I set, however long the stream runs, and no measurement is dropped to keep it there. That goes for senders and receivers too, whatever arrives.
+7. A load in an accepted parcel counts once in each window that covers it, however parcels are repeated or reordered. Rules 1 to 4 hold for the combined loads.
+8. A report that names no missing source holds every load that its sources accepted for that window.
+9. A parcel is taken whole or refused whole. A refusal changes nothing, and gives a true reason. No parcel moves the clock, and no bytes close the receiver, even forged ones.
+10. A receiver that's slow or down never holds up a sending collector's loads or reports.
 
 ## Other rules
+- "Too few" means that less than one measurement's worth lies beyond the percentile. So p50 needs 2, p99 (and p1) needs 100, and p99.9 needs 1,000.
+- The true percentile is the nearest rank: the shortest time within which at least that share of the loads ended. Nothing is interpolated.
+- A window has a length and a step, such as the last minute, every 10 seconds. So windows overlap or not, as the caller chooses.
+- Only the caller's clock closes a window, and never a timestamp, so one reader with a wrong clock can't close everyone's windows.
+- The regions are fixed in the settings.
+- The clock never moves back, even after a forward jump that was a mistake.
+- A window may be listed twice, and is then reported twice.
+- While the collector's output is blocked, it waits, and so does its clock.
+- The collector ignores a JSON field that it doesn't know.
 - Timestamps count in whole seconds, rounded down. Load times are kept to the nanosecond.
 - Windows end on multiples of their step in Unix time, and close `MaxLateness` after they end.
 - An empty window is reported too. Empty ones in a row that close in one call share a report, whose `WindowCount` says how many there were.
-- A report is marked partial if its window began before the tracker did, or was closed early by `Finish`. One that stands for several empty windows is partial if any of them is.
+- A report is marked partial if its window began before the tracker did, was closed early by `Finish`, or has a missing source. One that stands for several empty windows is partial if any of them is, and names a source if any of them would.
 - `Finish` stops once every accepted measurement has been in one report of each window. It doesn't slide the windows on until they're empty.
 - A clock outside the years 1970 to 9999 is refused.
 - A request to the collector has 10 seconds to arrive. When it's told to stop, it waits up to 12 for those in progress, and counts their loads.
+- A sender's parcels start `MaxLateness` before it did. Quiet seconds that close in one call share a parcel, but those that began before the sender don't share with the rest.
+- `Finish` hands over a parcel for each open second that has loads, and none for the quiet ones.
+- If several reasons for refusing a parcel are true, it gets the first of: a wrong size or checksum (damaged), unknown source, unknown region, too late, too early, repeat. A tracker with no sources knows no source.
+- Settings are refused if they have an empty or repeated source, or both a name and sources. In Go, `Name` and `Send` have to be set together.
+- A sending collector tries a parcel for 30 seconds, and for no more than 5 once it has finished. A refusal is final, unless it's for being too early. It logs each parcel that's refused or given up on.
