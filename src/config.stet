@@ -7,6 +7,9 @@ import ./percentiles { Percentile }
 // don't overlap.
 pub data Window { length: u32, step: u32 }
 
+// A name is any bytes, as a Go string is.
+pub type Name = List<u8>
+
 pub data Config {
   // Regions are numbered from 0.
   region_count: u32,
@@ -18,6 +21,11 @@ pub data Config {
   max_lead: u32,
   // In bytes.
   memory_limit: Int,
+  // A tracker with a name sends parcels, and one with sources receives theirs.
+  name: Name = [],
+  sources: List<Name> = [],
+  // Parcels go by these, so either kind needs one for each region.
+  region_names: List<Name> = [],
 }
 
 pub type ConfigError =
@@ -27,6 +35,11 @@ pub type ConfigError =
   // This holds the smallest limit that would do.
   | too_little_memory(Int)
   | too_large
+  | empty_source
+  // This holds the position of its second mention.
+  | repeated_source(Int)
+  | name_and_sources
+  | unnamed_regions
 
 ConfigError is Shown {
   fn text(self) -> Text {
@@ -37,6 +50,10 @@ ConfigError is Shown {
         "a window of {window.length}s isn't one or more whole steps of {window.step}s"
       :too_little_memory(needed) => "these settings need a memory limit of at least {needed} bytes"
       :too_large => "no memory limit is enough for these settings"
+      :empty_source => "a source's name is empty"
+      :repeated_source(at) => "source {at} has the same name as an earlier one"
+      :name_and_sources => "a tracker can't have both a name and sources"
+      :unnamed_regions => "parcels need one name for each region"
     }
   }
 }
@@ -55,11 +72,27 @@ pub fn Config.histogram_capacity(self) -> Capacity fails ConfigError {
   if @region_count == 0 { fail :no_regions }
   if @windows.is_empty() { fail :no_windows }
   if @windows.first_where(window => not window.is_valid()) is some(bad) { fail :bad_window(bad) }
+  if @uses_parcels() { @check_names() }
 
   needed = Int.of(@peak_bytes(grid.coarsest_cell_count)) else fail :too_large
   if @memory_limit < needed { fail :too_little_memory(needed) }
 
   capacity_with(Int(i128(@memory_limit - needed) / @most_histograms()))
+}
+
+pub fn Config.is_sender(self) -> Bool { not @name.is_empty() }
+
+fn Config.uses_parcels(self) -> Bool { @is_sender() or not @sources.is_empty() }
+
+fn Config.check_names(self) fails ConfigError {
+  claim succeeds == @has_usable_names()
+
+  if @is_sender() and not @sources.is_empty() { fail :name_and_sources }
+  if @region_names.size != @region_count { fail :unnamed_regions }
+  for at, source in @sources {
+    if source.is_empty() { fail :empty_source }
+    if @sources[..at].has(source) { fail :repeated_source(at) }
+  }
 }
 
 // Returns the capacity of a histogram that may cost so much more than the smallest one.
@@ -81,6 +114,9 @@ const histogram_overhead = 256
 const window_overhead = 256
 const estimate_bytes = 64
 const tracker_overhead = 4096
+const name_overhead = 64
+const source_overhead = 512
+const source_bytes_per_second = 64
 
 // malloc rounds a block of 128 KB or more up to whole pages.
 const most_unpaged_buckets = 3200
@@ -97,16 +133,34 @@ fn Config.peak_bytes(self, capacity: Capacity) -> i128 {
     + i128(@windows.size) * window_overhead
     + @most_histograms() * histogram_bytes
     + estimates * estimate_bytes
+    + if @uses_parcels() { @parcel_overhead() } else { 0 }
 }
 
-// Besides those in panes, a report needs two histograms, and coarsening needs one.
+// A name is kept and is copied into a parcel, and either may be rounded up to a page. A receiver
+// also keeps which of the open seconds it has had from each source.
+fn Config.parcel_overhead(self) -> i128 {
+  claim result == @bytes_for_parcels()
+
+  names = i128(1 + @sources.size + @region_names.size)
+  name_bytes = i128(@name.size)
+    + @sources.sum(name => i128(name.size))
+    + @region_names.sum(name => i128(name.size))
+  page_bytes
+    + names * name_overhead
+    + 3 * name_bytes
+    + i128(@sources.size) * (source_overhead + @open_seconds() * source_bytes_per_second)
+}
+
+// Besides those in panes, a report needs two histograms, and coarsening needs one. The parcel
+// that's being written or read takes as much as a pane.
 fn Config.most_histograms(self) -> i128 {
-  claim result == @most_panes() * @region_count + 3
+  claim result == @histograms_for(@most_panes())
 
-  open_seconds = i128(@max_lateness) + 1 + i128(@max_lead)
   steps = @windows.sum(window => i128(window.length / window.step))
-  (open_seconds + steps) * i128(@region_count) + 3
+  (@open_seconds() + steps + i128(Int(@uses_parcels()))) * i128(@region_count) + 3
 }
+
+fn Config.open_seconds(self) -> i128 { i128(@max_lateness) + 1 + i128(@max_lead) }
 
 // The claims are written in terms of these, which share no function or constant with the code
 // above, so that a slip there can't change the claims with it.
@@ -117,16 +171,38 @@ pub spec fn Config.is_usable(self) -> Bool {
     and @windows.all(
       window => 0 < window.step <= window.length and window.length % window.step == 0
     )
+    and (@is_alone() or @has_usable_names())
     and @bytes_for(@most_panes(), 64) <= @memory_limit
 }
 
-// What a tracker is charged for while it has so many panes and is making a report.
+pub spec fn Config.is_alone(self) -> Bool { @name.size == 0 and @sources.size == 0 }
+
+spec fn Config.has_usable_names(self) -> Bool {
+  (@name.size == 0 or @sources.size == 0)
+    and @region_names.size == @region_count
+    and every j, source in @sources {
+      source.size > 0 and every i in 0..j { @sources[i] != source }
+    }
+}
+
+// What a tracker is charged for while it has so many panes, and is making a report and a parcel.
 pub spec fn Config.bytes_for(self, pane_count: Int, capacity: Int) -> Int {
-  histograms = pane_count * @region_count + 3
-  histograms * (256 + 40 * (capacity + 1) + if capacity > 3200 { 4096 } else { 0 })
+  @histograms_for(pane_count) * (256 + 40 * (capacity + 1) + if capacity > 3200 { 4096 } else { 0 })
     + 64 * (@region_count + 1) * (@percentiles.size + 2)
     + 256 * @windows.size
     + 4096
+    + if @is_alone() { 0 } else { @bytes_for_parcels() }
+}
+
+spec fn Config.histograms_for(self, pane_count: Int) -> Int {
+  (pane_count + if @is_alone() { 0 } else { 1 }) * @region_count + 3
+}
+
+spec fn Config.bytes_for_parcels(self) -> Int {
+  4096
+    + 64 * (1 + @sources.size + @region_names.size)
+    + 3 * (@name.size + @sources.sum(name => name.size) + @region_names.sum(name => name.size))
+    + @sources.size * (512 + 64 * (@max_lateness + 1 + @max_lead))
 }
 
 pub spec fn Config.most_panes(self) -> Int {

@@ -1,3 +1,5 @@
+import ./samples { names }
+
 const newsroom = Config {
   region_count: 4,
   windows: [Window { length: 1, step: 1 }, Window { length: 60, step: 10 }],
@@ -41,4 +43,20 @@ test "the largest settings are refused, and don't overflow" {
   most = u32.max_value()
   huge = Config { ..newsroom, region_count: most, windows: [Window { length: most, step: 1 }] }
   expect huge.histogram_capacity() fails :too_large
+}
+
+fn linked(name: Str, sources: [Str]) -> Config {
+  region_names = names(["eu", "us", "asia", ""])
+  Config { ..newsroom, name: copy name.bytes, sources: names(sources), region_names }
+}
+
+expect linked("", ["a", ""]).histogram_capacity() fails :empty_source
+expect linked("", ["a", "b", "a"]).histogram_capacity() fails :repeated_source(2)
+expect linked("a", ["b"]).histogram_capacity() fails :name_and_sources
+expect Config { ..linked("a", []), region_names: [] }.histogram_capacity() fails :unnamed_regions
+
+test "a sender and a receiver have room for a parcel, which leaves less for their histograms" {
+  config = each(linked("a", []), linked("", ["a", "b"]))
+  expect config.most_histograms() == newsroom.most_histograms() + 4
+  expect 64 < config.histogram_capacity() < newsroom.histogram_capacity()
 }

@@ -1,5 +1,6 @@
 // Made-up page loads for the other tests.
 import random
+import ./config { Name }
 import ./histogram { Capacity, Histogram, Load }
 
 // The seed also picks how widely the times are spread, and how many of the loads time out.
@@ -19,3 +20,5 @@ pub fn histogram_of(loads: [Load], capacity: Capacity = 64) -> Histogram {
   for load in loads { made.record(load) }
   made
 }
+
+pub fn names(texts: [Str]) -> List<Name> { texts.map(text => copy text.bytes) }
