@@ -4,15 +4,27 @@ import ./grid { Nanoseconds, Precision, cell_start }
 // One page load. If it timed out, `time` is its cutoff, and it would have taken at least that long.
 pub data Load { time: Nanoseconds, timed_out: Bool = false }
 
+// This goes higher than a Size, so that a parcel's share of it is more than a sender could count.
+pub type Count = Int where it >= 0
+
 // The loads in one cell of the grid. `low` and `high` are the shortest and longest of their times,
 // which are often closer together than the cell's edges.
 pub data Bucket {
   low: Nanoseconds,
   high: Nanoseconds,
-  finished: Size = 0,
-  timed_out: Size = 0,
+  finished: Count = 0,
+  timed_out: Count = 0,
   // This keeps the timeouts from being taken for the quicker loads that share their bucket.
   shortest_cutoff: Nanoseconds = Int.max_value(),
+}
+
+// Whether some loads could have made this bucket, at this precision.
+pub fn Bucket.is_possible(self, precision: Precision) -> Bool {
+  claim result == (fits_cell(self, precision) and @finished + @timed_out > 0)
+
+  cell_start(@low, precision) == cell_start(@high, precision)
+    and @low <= min(@high, @shortest_cutoff)
+    and if @timed_out == 0 { @finished > 0 } else { @shortest_cutoff <= @high }
 }
 
 // With room for every cell of the coarsest grid, any load can be made to fit.
@@ -54,6 +66,21 @@ pub fn Histogram.record(edit self, load: Load) {
 
   add(edit @buckets, edit @precision, bucket_of(load), @capacity)
   @loads = proof_only(@loads + [load])
+}
+
+// Adds a bucket from a histogram that's elsewhere, and has this precision.
+pub fn Histogram.record_bucket(edit self, bucket: Bucket, precision: Precision) {
+  proved require fits_cell(bucket, precision)
+
+  claim @loads == old @loads + stand_ins(bucket) and @capacity == old @capacity
+
+  if precision < @precision {
+    coarsen(edit @buckets, edit @precision, precision, @capacity)
+  }
+
+  proof grid.cells_nest(bucket.low, bucket.high, precision, @precision)
+  add(edit @buckets, edit @precision, bucket, @capacity)
+  @loads = proof_only(@loads + stand_ins(bucket))
 }
 
 // Adds all of the other histogram's loads to this one.
@@ -227,6 +254,14 @@ pub spec fn describes(buckets: [Bucket], loads: [Load]) -> Bool {
           <= most_by(buckets, time)
     }
 }
+
+// Some loads that could have made a bucket, whose real ones are on another machine.
+pub spec fn stand_ins(bucket: Bucket) -> [Load] {
+  copies(Load { time: bucket.low }, bucket.finished)
+    + copies(Load { time: bucket.shortest_cutoff, timed_out: true }, bucket.timed_out)
+}
+
+spec fn copies(load: Load, count: Int) -> [Load] { range_list(0, count).map(_ => load) }
 
 // `whole` counts the loads of both `a` and `b`, and is no surer of their times than they are.
 spec fn covers(whole: [Bucket], a: [Bucket], b: [Bucket]) -> Bool {

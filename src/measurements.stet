@@ -17,6 +17,15 @@ pub spec fn loads_of(measurements: [Measurement]) -> [Load] {
   measurements.map(each => Load { time: max(each.nanoseconds, 0), timed_out: each.timed_out })
 }
 
+pub spec fn measured(loads: [Load], second: Int, region: Int) -> [Measurement] {
+  loads.map(load => Measurement {
+    second,
+    region,
+    nanoseconds: load.time,
+    timed_out: load.timed_out,
+  })
+}
+
 pub spec fn in_region(measurements: [Measurement], region: Int) -> [Measurement] {
   measurements.filter(each => each.region == region)
 }

@@ -1,6 +1,7 @@
 // A pane holds each region's loads for one stretch of time: a second, or one step of a window.
-import ./histogram { Capacity, Histogram, Load }
-import ./measurements { Measurement, in_region, loads_of }
+import ./grid { Precision }
+import ./histogram { Bucket, Capacity, Histogram, Load, fits_cell, stand_ins }
+import ./measurements { Measurement, in_region, loads_of, measured }
 
 // Regions are numbered from 0.
 pub type Pane {
@@ -38,6 +39,22 @@ pub fn Pane.record(edit self, measurement: Measurement) {
   load = Load { time: measurement.nanoseconds, timed_out: measurement.timed_out }
   @regions[measurement.region].record(load)
   @measurements = proof_only(@measurements + [measurement])
+}
+
+// Adds a bucket from a parcel, whose loads are all timed in the pane's first second.
+pub fn Pane.record_bucket(edit self, region: Size, bucket: Bucket, precision: Precision) {
+  require region < @regions.size
+  proved require fits_cell(bucket, precision)
+
+  spec added = measured(stand_ins(bucket), old @start, region)
+
+  claim @measurements == old @measurements + added and @start == old @start
+  claim every shape: PaneShape {
+    if (old self).has_shape(shape) { @has_shape(shape) }
+  }
+
+  @regions[region].record_bucket(bucket, precision)
+  @measurements = proof_only(@measurements + added)
 }
 
 pub fn Pane.merge(edit self, other: Pane) {
