@@ -34,7 +34,7 @@
 - A clock outside the years 1970 to 9999 is refused.
 - A request to the collector has 10 seconds to arrive. When it's told to stop, it waits up to 12 for those in progress, and counts their loads.
 - A sender's parcels start `MaxLateness` before it did. Quiet seconds that close in one call share a parcel, but those that began before the sender don't share with the rest.
-- `Finish` hands over a parcel for each open second that has loads, and none for the quiet ones.
+- `Finish` hands over the open seconds up to the last one that has loads, and no further.
 - If several reasons for refusing a parcel are true, it gets the first of: a wrong size or checksum (damaged), unknown source, unknown region, too late, too early, repeat. A tracker with no sources knows no source.
 - Settings are refused if they have an empty or repeated source, or both a name and sources. In Go, `Name` and `Send` have to be set together.
 - A sending collector tries a parcel for 30 seconds, and for no more than 5 once it has finished. A refusal is final, unless it's for being too early. It logs each parcel that's refused or given up on.

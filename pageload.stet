@@ -2,11 +2,12 @@
 // go/ has the package that Go programs import.
 import ./src/config { Config, ConfigError }
 import ./src/measurements { Measurement }
+import ./src/outbox { Outbox }
 import ./src/timeline { Report, Timeline, Watched, times_reported }
 
 pub type Verdict = accepted | unknown_region | negative_time | too_late | too_early
 
-pub unique type Tracker { started: Moment, now: Moment, timeline: Timeline }
+pub unique type Tracker { started: Moment, now: Moment, timeline: Timeline, outbox: Outbox? }
   // Each window is reported once, as soon as it can't get any more measurements, and not before.
   claim every at, window in @timeline.config.windows {
     every end: Int {
@@ -37,7 +38,10 @@ export fn Tracker.new(config: Config, now: Moment) -> Tracker fails ConfigError 
       and result.timeline.accepted.size == 0
   }
 
-  Tracker { started: now, now, timeline: Timeline.new(config, now.seconds() - config.max_lateness) }
+  first_second = now.seconds() - config.max_lateness
+  timeline = Timeline.new(config, first_second)
+  outbox = if config.is_sender() { Outbox.new(timeline, first_second) } else { none }
+  Tracker { started: now, now, timeline, outbox }
 }
 
 export fn describe(error: ConfigError) -> Text { "{error}" }
@@ -76,20 +80,42 @@ fn Tracker.record(edit self, measurement: Measurement) -> Verdict {
 // Moves the clock, and reports each window that can't get any more measurements. Reports are handed
 // over one at a time, so that they don't pile up in memory. The clock never moves back.
 export fn Tracker.advance(edit self, now: Moment, emit: fn(Report)) {
+  require not @timeline.config.is_sender()
+
+  claim @now == max(old @now, now) and @started == old @started
+  claim @timeline.config == old @timeline.config and @timeline.accepted == old @timeline.accepted
+
+  @advance_and_send(now, emit, _ => {})
+}
+
+// The same, for any tracker. One with a name gives `send` a parcel for each second that closes.
+export fn Tracker.advance_and_send(edit self, now: Moment, emit: fn(Report), send: fn([u8])) {
   claim @now == max(old @now, now) and @started == old @started
   claim @timeline.config == old @timeline.config and @timeline.accepted == old @timeline.accepted
 
   later = max(@now, now)
   watched = @watched_by(later)
   @now = later
+  if edit @outbox is some(outbox) { outbox.send_before(watched.end, @timeline, watched, send) }
   @timeline.close_before(watched.end, watched, emit)
 }
 
 // Ends the stream. Windows close early until every accepted measurement has been in a report for
 // each window in the Config.
 export fn Tracker.finish(take self, emit: fn(Report)) {
+  require not @timeline.config.is_sender()
+
+  @finish_and_send(emit, _ => {})
+}
+
+// The same, for any tracker. One with a name gives `send` its remaining loads.
+export fn Tracker.finish_and_send(take self, emit: fn(Report), send: fn([u8])) {
   (now, watched) = (@now.seconds(), @watched_by(@now))
-  var timeline = take @timeline
+  var timeline = take @timeline, sender = take @outbox
+  if edit sender is some(outbox) and timeline.open_seconds.last() is some(newest) {
+    outbox.send_before(newest.start + 1, timeline, watched, send)
+  }
+
   timeline.close_all(now, watched, emit)
 
   // This stands in for a claim, which couldn't speak of a tracker that's gone.

@@ -1,5 +1,8 @@
 import ./src/config { Window }
+import ./src/panes { PaneShape }
+import ./src/parcels
 import ./src/percentiles { Bounds }
+import ./src/samples { names }
 
 const minutes = Config {
   region_count: 2,
@@ -123,3 +126,60 @@ test "finishing slides a window on only for a load that it has yet to report" {
 }
 
 expect Tracker.new(minutes, at(630)).final_reports().is_empty()
+
+fn sender_named(name: Str) -> Config {
+  Config { ..minutes, name: copy name.bytes, region_names: names(["eu", "us"]) }
+}
+
+fn receiver_of(sources: [Str]) -> Config {
+  Config { ..sender_named(""), sources: names(sources), max_lateness: 20, memory_limit: 1 << 20 }
+}
+
+fn Tracker.parcels_at(edit self, second: Int) -> List<List<u8>> {
+  var sent = List<List<u8>>()
+  @advance_and_send(at(second), _ => {}, parcel => sent.push(copy parcel))
+  sent
+}
+
+fn Tracker.final_parcels(take self) -> List<List<u8>> {
+  var sent = List<List<u8>>()
+  @finish_and_send(_ => {}, parcel => sent.push(copy parcel))
+  sent
+}
+
+// Returns each parcel's start and end, whether it's whole, and its number of loads.
+fn contents(sent: [List<u8>]) -> List<(Int, Int, Bool, Int)> {
+  sent.map(bytes => {
+    parcel = parcels.read(bytes, receiver_of(["a"]), PaneShape { region_count: 2, capacity: 64 })
+    count = if parcel.loads is some(pane) { pane.regions.sum(loads => loads.count()) } else { 0 }
+    (parcel.label.seconds.start, parcel.label.seconds.end, parcel.label.is_whole, count)
+  })
+}
+
+test "each second goes in a parcel as it closes, and quiet ones share" {
+  var sender = Tracker.new(sender_named("a"), at(600) + 1ms)
+  for second in [596, 602, 602] { expect sender.record(load_at(second)) == :accepted }
+  expect sender.parcels_at(600).is_empty()
+  expect contents(sender.parcels_at(607))
+    == [(595, 596, false, 0), (596, 597, false, 1), (597, 601, false, 0), (601, 602, true, 0)]
+  expect sender.parcels_at(590).is_empty()
+  expect contents(sender.parcels_at(86_405)) == [(602, 603, true, 2), (603, 86_400, true, 0)]
+  expect sender.final_parcels().is_empty()
+}
+
+test "finishing hands over the remaining loads, in seconds that aren't whole" {
+  var sender = Tracker.new(sender_named("a"), at(600))
+  _ = sender.parcels_at(610)
+  for second in [605, 612] { expect sender.record(load_at(second)) == :accepted }
+  expect contents(sender.final_parcels())
+    == [(605, 606, false, 1), (606, 612, false, 0), (612, 613, false, 1)]
+}
+
+test "a sender's own reports go on, and a tracker with no name sends nothing" {
+  config = each(minutes, sender_named("a"))
+  var tracker = Tracker.new(config, at(630)), reports = List<Report>(), sent = 0
+  _ = tracker.record(load_at(630))
+  tracker.advance_and_send(at(665), report => reports.push(report), _ => { sent += 1 })
+  expect spans_and_counts(reports) == [(600, 660, 1)]
+  expect sent == if config.is_sender() { 3 } else { 0 }
+}
