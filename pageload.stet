@@ -3,11 +3,20 @@
 import ./src/config { Config, ConfigError }
 import ./src/measurements { Measurement }
 import ./src/outbox { Outbox }
+import ./src/parcels { Parcel, Refusal }
+import ./src/sources { Source }
 import ./src/timeline { Report, Timeline, Watched, times_reported }
 
 pub type Verdict = accepted | unknown_region | negative_time | too_late | too_early
 
-pub unique type Tracker { started: Moment, now: Moment, timeline: Timeline, outbox: Outbox? }
+pub unique type Tracker {
+  started: Moment,
+  now: Moment,
+  timeline: Timeline,
+  outbox: Outbox?,
+  // One for each source in the Config.
+  sources: List<Source>,
+}
   // Each window is reported once, as soon as it can't get any more measurements, and not before.
   claim every at, window in @timeline.config.windows {
     every end: Int {
@@ -41,7 +50,7 @@ export fn Tracker.new(config: Config, now: Moment) -> Tracker fails ConfigError 
   first_second = now.seconds() - config.max_lateness
   timeline = Timeline.new(config, first_second)
   outbox = if config.is_sender() { Outbox.new(timeline, first_second) } else { none }
-  Tracker { started: now, now, timeline, outbox }
+  Tracker { started: now, now, timeline, outbox, sources: config.sources.map(_ => Source.new()) }
 }
 
 export fn describe(error: ConfigError) -> Text { "{error}" }
@@ -77,6 +86,21 @@ fn Tracker.record(edit self, measurement: Measurement) -> Verdict {
   :accepted
 }
 
+// Takes the whole of a parcel, or refuses it and changes nothing. The bytes may be anything.
+export fn Tracker.receive(edit self, bytes: [u8]) fails Refusal {
+  @take_parcel(parcels.read(bytes, @timeline.config, @timeline.shape))
+}
+
+fn Tracker.take_parcel(edit self, parcel: Parcel) fails Refusal {
+  seconds = parcel.label.seconds
+  if seconds.start < @first_open_second(@now) { fail :too_late }
+  if seconds.end - 1 > @now.seconds() + @timeline.config.max_lead { fail :too_early }
+  if @sources[parcel.source].taken.has_any(seconds) { fail :repeat }
+
+  @sources[parcel.source].accept(parcel.label)
+  if parcel.loads is some(second) { @timeline.record_second(second) }
+}
+
 // Moves the clock, and reports each window that can't get any more measurements. Reports are handed
 // over one at a time, so that they don't pile up in memory. The clock never moves back.
 export fn Tracker.advance(edit self, now: Moment, emit: fn(Report)) {
@@ -98,6 +122,7 @@ export fn Tracker.advance_and_send(edit self, now: Moment, emit: fn(Report), sen
   @now = later
   if edit @outbox is some(outbox) { outbox.send_before(watched.end, @timeline, watched, send) }
   @timeline.close_before(watched.end, watched, emit)
+  for edit source in @sources { source.forget_before(watched.end) }
 }
 
 // Ends the stream. Windows close early until every accepted measurement has been in a report for

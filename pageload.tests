@@ -1,6 +1,5 @@
 import ./src/config { Window }
 import ./src/panes { PaneShape }
-import ./src/parcels
 import ./src/percentiles { Bounds }
 import ./src/samples { names }
 
@@ -182,4 +181,45 @@ test "a sender's own reports go on, and a tracker with no name sends nothing" {
   tracker.advance_and_send(at(665), report => reports.push(report), _ => { sent += 1 })
   expect spans_and_counts(reports) == [(600, 660, 1)]
   expect sent == if config.is_sender() { 3 } else { 0 }
+}
+
+// Returns the parcels for 595 to 600, 600 to 602, a load at 602, and 603 to 660.
+fn minute_from(name: Str) -> List<List<u8>> {
+  var sender = Tracker.new(sender_named(name), at(600))
+  _ = sender.record(load_at(602))
+  sender.parcels_at(665)
+}
+
+test "a receiver counts each source's loads once, with its own, in any order" {
+  var receiver = Tracker.new(Config { ..receiver_of(["a", "b"]), max_lead: 60 }, at(600))
+  var sent = minute_from("a") + minute_from("b")
+  if each(false, true) { sent.reverse() }
+  expect receiver.record(load_at(603)) == :accepted
+  for parcel in sent { receiver.receive(parcel) }
+  for parcel in sent { expect receiver.receive(parcel) fails :repeat }
+  expect spans_and_counts(receiver.reports_at(680)) == [(540, 600, 0), (600, 660, 3)]
+}
+
+test "a parcel is too late or too early if a load in any of its seconds would be" {
+  quiet = minute_from("a")[1]
+  var early = Tracker.new(receiver_of(["a"]), at(598))
+  expect early.receive(quiet) fails :too_early
+  _ = early.reports_at(each(599, 620))
+  early.receive(quiet)
+
+  var late = Tracker.new(receiver_of(["a"]), at(621))
+  expect late.receive(quiet) fails :too_late
+}
+
+test "a parcel that shares a second with an earlier one is a repeat, whatever it holds" {
+  var receiver = Tracker.new(receiver_of(["a"]), at(610))
+  var restarted = Tracker.new(sender_named("a"), at(606))
+  receiver.receive(restarted.parcels_at(609)[0])
+  expect receiver.receive(minute_from("a")[each(1, 2)]) fails :repeat
+  expect receiver.final_reports().all(report => report.breakdown.overall.count == 0)
+}
+
+test "a tracker with no sources takes no parcel" {
+  var tracker = Tracker.new(each(minutes, sender_named("a")), at(603))
+  expect tracker.receive(minute_from("a")[2]) fails :unknown_source
 }

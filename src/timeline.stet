@@ -115,6 +115,24 @@ pub fn Timeline.record(edit self, measurement: Measurement) {
   @accepted = proof_only(@accepted + [measurement])
 }
 
+// Adds the loads that another tracker had in one second.
+pub fn Timeline.record_second(edit self, loads: Pane) {
+  proved require every series in @all_series { loads.start >= series.closed_until() }
+  proved require loads.start >= @first_second and loads.lasts(1)
+  proved require is_near(loads.start, @open_seconds, @config)
+
+  claim @accepted == old @accepted + loads.measurements
+  claim identical(self, Timeline { ..old self, open_seconds: @open_seconds, accepted: @accepted })
+  claim every second in @open_seconds {
+    second.start == loads.start
+      or any earlier in old @open_seconds { earlier.start == second.start }
+  }
+
+  at = find_or_insert(edit @open_seconds, loads.start, @shape)
+  @open_seconds[at].merge(loads)
+  @accepted = proof_only(@accepted + loads.measurements)
+}
+
 // Closes the seconds before `until`, and the windows that they complete.
 pub fn Timeline.close_before(edit self, until: Int, watched: Watched, emit: fn(Report)) {
   claim @has_closed_no_further(old self, until)
