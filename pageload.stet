@@ -121,7 +121,7 @@ export fn Tracker.advance_and_send(edit self, now: Moment, emit: fn(Report), sen
   watched = @watched_by(later)
   @now = later
   if edit @outbox is some(outbox) { outbox.send_before(watched.end, @timeline, watched, send) }
-  @timeline.close_before(watched.end, watched, emit)
+  @timeline.close_before(watched.end, watched, @sources, emit)
   for edit source in @sources { source.forget_before(watched.end) }
 }
 
@@ -141,7 +141,7 @@ export fn Tracker.finish_and_send(take self, emit: fn(Report), send: fn([u8])) {
     outbox.send_before(newest.start + 1, timeline, watched, send)
   }
 
-  timeline.close_all(now, watched, emit)
+  timeline.close_all(now, watched, @sources, emit)
 
   // This stands in for a claim, which couldn't speak of a tracker that's gone.
   prove timeline.has_reported_everything()
@@ -180,10 +180,12 @@ spec fn Tracker.is_right_verdict(self, measurement: Measurement, verdict: Verdic
   }
 }
 
-// The report begins before the tracker did, or its last second could still get measurements.
+// The report begins before the tracker did, its last second could still get measurements, or it
+// names a missing source.
 spec fn Tracker.may_have_missed_some(self, report: Report) -> Bool {
   report.start * 1_000_000 < @started.micros()
     or @now.seconds() - (report.end - 1) <= @timeline.config.max_lateness
+    or report.missing.size > 0
 }
 
 // No measurement, whatever its timestamp, moves the clock or closes a window.

@@ -223,3 +223,48 @@ test "a tracker with no sources takes no parcel" {
   var tracker = Tracker.new(each(minutes, sender_named("a")), at(603))
   expect tracker.receive(minute_from("a")[2]) fails :unknown_source
 }
+
+fn partial_and_missing(reports: [Report]) -> List<(Bool, List<Int>)> {
+  reports.map(report => (report.is_partial, report.missing))
+}
+
+test "a report names each source that has a second missing, and sums up the rest" {
+  var receiver = Tracker.new(Config { ..receiver_of(["c", "a", "b"]), max_lead: 60 }, at(600))
+  var from_b = minute_from("b")
+  _ = from_b.remove(each(1, 3))
+  for parcel in minute_from("a") + from_b { receiver.receive(parcel) }
+  expect receiver.reports_at(680) is [_, report]
+    and report.is_partial
+    and report.missing == [0, 2]
+    and report.breakdown.overall.count == 2
+}
+
+test "a second that began before its sender did, or was closed early, isn't heard in full" {
+  (started, finished, is_heard) =
+    each((at(600), 665, true), (at(600) + 1ms, 665, false), (at(600), 664, false))
+  var sender = Tracker.new(sender_named("a"), started)
+  var receiver = Tracker.new(Config { ..receiver_of(["a"]), max_lead: 60 }, at(600))
+  var sent = sender.parcels_at(660)
+  expect sender.record(load_at(659)) == :accepted
+  sent += sender.parcels_at(finished)
+  for parcel in sent + sender.final_parcels() { receiver.receive(parcel) }
+
+  expect receiver.reports_at(680) is [_, report]
+    and report.is_partial != is_heard
+    and report.missing.is_empty() == is_heard
+    and report.breakdown.overall.count == 1
+}
+
+test "a window names a source until it has slid past the gap, and so do several that share a report" {
+  config = Config { ..receiver_of(["a"]), windows: [Window { length: 20, step: 10 }], max_lead: 60 }
+  var receiver = Tracker.new(config, at(600))
+  for position, parcel in minute_from("a") {
+    if position != 2 { receiver.receive(parcel) }
+  }
+
+  _ = receiver.reports_at(630)
+  expect partial_and_missing(receiver.reports_at(640)) == [(true, [0])]
+  expect partial_and_missing(receiver.reports_at(650)) == [(false, [])]
+  expect partial_and_missing(receiver.reports_at(670)) == [(false, [])]
+  expect partial_and_missing(receiver.reports_at(690)) == [(true, [0])]
+}

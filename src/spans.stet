@@ -13,6 +13,10 @@ pub fn SecondSet.has_any(self, seconds: Span) -> Bool {
   @spans.any(span => span.start < seconds.end and seconds.start < span.end)
 }
 
+pub fn SecondSet.has_all(self, seconds: Span) -> Bool {
+  @spans.any(span => span.start <= seconds.start and seconds.end <= span.end)
+}
+
 // Adds some seconds that it doesn't have.
 pub fn SecondSet.add(edit self, seconds: Span) {
   var joined = seconds

@@ -6,6 +6,8 @@ import ./config { Config, ConfigError, Window }
 import ./measurements { Measurement, during }
 import ./panes { Pane, PaneShape, are_in_order, find_or_insert, have_shape, times_held }
 import ./series { Series }
+import ./sources { Source, missing_from }
+import ./spans { Span }
 import ./summary { Breakdown }
 
 // Covers the seconds from `start` up to, but not including, `end`.
@@ -16,8 +18,10 @@ pub data Report {
   end: Int,
   // This is 1, unless several empty windows in a row closed at once.
   window_count: Int,
-  // Whether it began before the tracker did, or was closed early by `finish`.
+  // Whether it began before the tracker did, was closed early by `finish`, or has a missing source.
   is_partial: Bool,
+  // The positions in the Config of the sources that weren't heard from in full, in order.
+  missing: List<Int>,
   breakdown: Breakdown,
 }
 
@@ -134,7 +138,13 @@ pub fn Timeline.record_second(edit self, loads: Pane) {
 }
 
 // Closes the seconds before `until`, and the windows that they complete.
-pub fn Timeline.close_before(edit self, until: Int, watched: Watched, emit: fn(Report)) {
+pub fn Timeline.close_before(
+  edit self,
+  until: Int,
+  watched: Watched,
+  sources: [Source],
+  emit: fn(Report),
+) {
   claim @has_closed_no_further(old self, until)
   claim every series in @all_series { series.end > until }
   claim every second in @open_seconds { second.start >= until }
@@ -142,26 +152,32 @@ pub fn Timeline.close_before(edit self, until: Int, watched: Watched, emit: fn(R
   claim if are_marked(old @reported, watched) { are_marked(@reported, watched) }
 
   while not @open_seconds.is_empty() and @open_seconds[0].start < until {
-    @close_windows(@open_seconds[0].start, watched, emit)
+    @close_windows(@open_seconds[0].start, watched, sources, emit)
     @roll_in_oldest()
   }
 
-  @close_windows(until, watched, emit)
+  @close_windows(until, watched, sources, emit)
 }
 
 // Closes every open second, the windows that end by `now`, and those with a load yet to report.
-pub fn Timeline.close_all(edit self, now: Int, watched: Watched, emit: fn(Report)) {
+pub fn Timeline.close_all(
+  edit self,
+  now: Int,
+  watched: Watched,
+  sources: [Source],
+  emit: fn(Report),
+) {
   claim @config == old @config and @accepted == old @accepted
   claim @has_reported_everything()
   claim if are_marked(old @reported, watched) { are_marked(@reported, watched) }
 
   var until = now
   if @open_seconds.last() is some(newest) { until = max(until, newest.start + 1) }
-  @close_before(until, watched, emit)
+  @close_before(until, watched, sources, emit)
 
   for window in 0..@all_series.size {
     if @all_series[window].has_unreported_loads() {
-      @close_window(window, @all_series[window].end, watched, emit)
+      @close_window(window, @all_series[window].end, watched, sources, emit)
     }
   }
 
@@ -179,7 +195,13 @@ fn Timeline.roll_in_oldest(edit self) {
   for edit series in @all_series { series.roll_in(second) }
 }
 
-fn Timeline.close_windows(edit self, until: Int, watched: Watched, emit: fn(Report)) {
+fn Timeline.close_windows(
+  edit self,
+  until: Int,
+  watched: Watched,
+  sources: [Source],
+  emit: fn(Report),
+) {
   proved require every second in @open_seconds { second.start >= until }
 
   claim @has_closed_no_further(old self, until) and identical(@open_seconds, old @open_seconds)
@@ -191,13 +213,20 @@ fn Timeline.close_windows(edit self, until: Int, watched: Watched, emit: fn(Repo
       // Closing this window leaves the earlier ones as they were.
       invariant every at in 0..window { @all_series[at].end > until }
 
-      @close_window(window, until, watched, emit)
+      @close_window(window, until, watched, sources, emit)
     }
   }
 }
 
 // Every report is made and handed over here.
-fn Timeline.close_window(edit self, window: Size, until: Int, watched: Watched, emit: fn(Report)) {
+fn Timeline.close_window(
+  edit self,
+  window: Size,
+  until: Int,
+  watched: Watched,
+  sources: [Source],
+  emit: fn(Report),
+) {
   proved require every second in @open_seconds { second.start >= until }
 
   claim @has_closed_no_further(old self, until) and identical(@open_seconds, old @open_seconds)
@@ -208,12 +237,14 @@ fn Timeline.close_window(edit self, window: Size, until: Int, watched: Watched, 
 
   spec before = self
   closed = @all_series[window].close(until, @config.percentiles)
+  missing = missing_from(sources, Span { start: closed.start, end: closed.end })
   report = Report {
     window,
     start: closed.start,
     end: closed.end,
     window_count: closed.window_count,
-    is_partial: closed.start < watched.start or closed.end > watched.end,
+    is_partial: closed.start < watched.start or closed.end > watched.end or not missing.is_empty(),
+    missing,
     breakdown: closed.breakdown,
   }
 
@@ -242,10 +273,11 @@ pub spec fn Report.is_right_for(self, accepted: [Measurement], config: Config) -
     and @end - @start == window.length + (@window_count - 1) * window.step
 }
 
-// Just the reports that reach outside the watched seconds are marked partial.
+// Just the reports that reach outside the watched seconds, or miss a source, are marked partial.
 pub spec fn are_marked(reports: [Report], watched: Watched) -> Bool {
   every report in reports {
-    report.is_partial == (report.start < watched.start or report.end > watched.end)
+    report.is_partial
+      == (report.start < watched.start or report.end > watched.end or report.missing.size > 0)
   }
 }
 
