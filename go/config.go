@@ -24,6 +24,14 @@ type Config struct {
 	MaxLead time.Duration
 	// In bytes. If it's too small, New says how much is needed.
 	MemoryLimit int64
+
+	// A Tracker with a Name is a sender. Advance and Finish call Send with each parcel that they make,
+	// before they return. The Tracker isn't locked by then, and the bytes are yours to keep.
+	Name string
+	Send func(parcel []byte)
+	// A Tracker with Sources instead can Receive the parcels of the senders with those names. Its
+	// MaxLateness has to exceed theirs by the time that a parcel takes to arrive.
+	Sources []string
 }
 
 // A Window reports on the last Length, every Step. If the two are equal, the windows don't overlap.
@@ -72,10 +80,33 @@ func (c Config) toC(pinner *runtime.Pinner) (C.pageload_Config, error) {
 		max_lateness: seconds(c.MaxLateness),
 		max_lead:     seconds(c.MaxLead),
 		memory_limit: C.int64_t(c.MemoryLimit),
+		name:         nameToC(c.Name, pinner),
+		sources:      namesToC(c.Sources, pinner),
+	}
+	if c.Name != "" || len(c.Sources) > 0 {
+		settings.region_names = namesToC(c.Regions, pinner)
+	}
+	if (c.Name == "") != (c.Send == nil) {
+		problems = append(problems, errors.New("pageload: a sender needs both a Name and a Send"))
 	}
 	pinner.Pin(settings.windows.data)
 	pinner.Pin(settings.percentiles.data)
 	return settings, errors.Join(problems...)
+}
+
+func nameToC(name string, pinner *runtime.Pinner) C.pageload_U8List {
+	data := unsafe.SliceData([]byte(name))
+	pinner.Pin(data)
+	return C.pageload_U8List{data: (*C.uint8_t)(data), size: C.size_t(len(name))}
+}
+
+func namesToC(names []string, pinner *runtime.Pinner) C.pageload_U8ListList {
+	var list []C.pageload_U8List
+	for _, name := range names {
+		list = append(list, nameToC(name, pinner))
+	}
+	pinner.Pin(unsafe.SliceData(list))
+	return C.pageload_U8ListList{data: unsafe.SliceData(list), size: C.size_t(len(list))}
 }
 
 // toPerMillion allows for the error in a float such as 0.999 * 100, but doesn't round further.

@@ -1,9 +1,13 @@
+#pragma once
 #include <stdlib.h>
 #include "lib/pageload.h"
 #include "pool.h"
 
 // The header defines these names as themselves, and cgo then finds them inconsistent between files.
+#undef pageload_Bytes
 #undef pageload_IntList
+#undef pageload_U8List
+#undef pageload_U8ListList
 #undef pageload_WindowList
 
 // A tracker, the heap that all of its calls have to use, and the pool that the heap draws on.
@@ -13,5 +17,6 @@ typedef struct {
   pageload_Tracker tracker;
 } State;
 
-// This is written in Go, in report.go.
+// These are written in Go, in report.go and parcel.go.
 void pageloadCollectReport(void *context, pageload_Report *report);
+void pageloadCollectParcel(void *context, pageload_Bytes parcel);

@@ -17,8 +17,10 @@ type Report struct {
 	Start, End time.Time
 	// This is 1, unless several empty windows in a row closed at once.
 	WindowCount int64
-	// Whether it began before the Tracker did, or was closed early by Finish.
+	// Whether it began before the Tracker did, was closed early by Finish, or has a Missing source.
 	Partial bool
+	// The Sources that weren't heard from in full, in the Config's order. What did arrive is counted.
+	Missing []string
 	Overall Summary
 	// Every region is here, even one with no measurements.
 	Regions map[string]Summary
@@ -70,51 +72,71 @@ func (e Estimate) String() string {
 
 // Advance moves the Tracker's clock, and returns a report for each window that this closes. Call it
 // about once a second. Each Window's reports are in order of time. The clock never moves back.
+// A sender also sends a parcel for each second that this closes.
 func (t *Tracker) Advance(now time.Time) ([]Report, error) {
 	moment, err := toMoment(now)
 	if err != nil {
 		return nil, err
 	}
 
+	out := &output{tracker: t}
+	defer out.sendParcels()
 	t.mutex.Lock()
 	defer t.mutex.Unlock()
-	return t.collect(func(state *C.State, context unsafe.Pointer) C.pageload_TryStatus {
-		emit := C.pageload_Tracker_advance_emit(C.pageloadCollectReport)
-		return C.pageload_try_Tracker_advance(&state.heap, &state.tracker, moment, emit, context)
+	return out.collect(func(state *C.State, context unsafe.Pointer) C.pageload_TryStatus {
+		emit := C.pageload_Tracker_advance_and_send_emit(C.pageloadCollectReport)
+		send := C.pageload_Tracker_advance_and_send_send(C.pageloadCollectParcel)
+		return C.pageload_try_Tracker_advance_and_send(&state.heap, &state.tracker, moment, emit, context, send, context)
 	})
 }
 
 // Finish closes the windows that hold unreported measurements, returns their reports, and closes
-// the Tracker.
+// the Tracker. A sender also sends its remaining loads.
 func (t *Tracker) Finish() ([]Report, error) {
+	out := &output{tracker: t}
+	defer out.sendParcels()
 	t.mutex.Lock()
 	defer t.mutex.Unlock()
 	defer t.free()
-	return t.collect(func(state *C.State, context unsafe.Pointer) C.pageload_TryStatus {
-		emit := C.pageload_Tracker_finish_emit(C.pageloadCollectReport)
+	return out.collect(func(state *C.State, context unsafe.Pointer) C.pageload_TryStatus {
+		emit := C.pageload_Tracker_finish_and_send_emit(C.pageloadCollectReport)
+		send := C.pageload_Tracker_finish_and_send_send(C.pageloadCollectParcel)
 		taken := C.pageload_TrackerTaken{value: &state.tracker}
-		return C.pageload_try_Tracker_finish(&state.heap, taken, emit, context)
+		return C.pageload_try_Tracker_finish_and_send(&state.heap, taken, emit, context, send, context)
 	})
 }
 
-// collect makes a call that emits reports, and returns copies of them.
-func (t *Tracker) collect(export func(*C.State, unsafe.Pointer) C.pageload_TryStatus) ([]Report, error) {
-	var reports []Report
-	keep := cgo.NewHandle(func(report *C.pageload_Report) {
-		reports = append(reports, t.copyReport(report))
-	})
-	defer keep.Delete()
-
-	err := t.call(func(state *C.State) C.pageload_TryStatus {
-		return export(state, unsafe.Pointer(&keep))
-	})
-	return reports, err
+// An output holds copies of what one call hands over.
+type output struct {
+	tracker *Tracker
+	reports []Report
+	parcels [][]byte
 }
+
+// collect makes the call, and returns its reports.
+func (out *output) collect(export func(*C.State, unsafe.Pointer) C.pageload_TryStatus) ([]Report, error) {
+	handle := cgo.NewHandle(out)
+	defer handle.Delete()
+
+	err := out.tracker.call(func(state *C.State) C.pageload_TryStatus {
+		return export(state, unsafe.Pointer(&handle))
+	})
+	return out.reports, err
+}
+
+// sendParcels runs once the mutex is released, so that Send can't hold up loads, or panic through C.
+func (out *output) sendParcels() {
+	for _, parcel := range out.parcels {
+		out.tracker.config.Send(parcel)
+	}
+}
+
+func outputAt(context unsafe.Pointer) *output { return (*cgo.Handle)(context).Value().(*output) }
 
 //export pageloadCollectReport
 func pageloadCollectReport(context unsafe.Pointer, report *C.pageload_Report) {
-	keep := (*cgo.Handle)(context).Value().(func(*C.pageload_Report))
-	keep(report)
+	out := outputAt(context)
+	out.reports = append(out.reports, out.tracker.copyReport(report))
 }
 
 func (t *Tracker) copyReport(report *C.pageload_Report) Report {
@@ -122,12 +144,17 @@ func (t *Tracker) copyReport(report *C.pageload_Report) Report {
 	for i, summary := range unsafe.Slice(report.breakdown.regions.data, report.breakdown.regions.size) {
 		regions[t.config.Regions[i]] = t.copySummary(summary)
 	}
+	var missing []string
+	for _, source := range unsafe.Slice(report.missing.data, report.missing.size) {
+		missing = append(missing, t.config.Sources[source])
+	}
 	return Report{
 		Window:      t.config.Windows[report.window],
 		Start:       time.Unix(int64(report.start), 0).UTC(),
 		End:         time.Unix(int64(report.end), 0).UTC(),
 		WindowCount: int64(report.window_count),
 		Partial:     bool(report.is_partial),
+		Missing:     missing,
 		Overall:     t.copySummary(report.breakdown.overall),
 		Regions:     regions,
 	}

@@ -54,6 +54,7 @@ func New(config Config, now time.Time) (*Tracker, error) {
 	config.Regions = slices.Clone(config.Regions)
 	config.Windows = slices.Clone(config.Windows)
 	config.Percentiles = slices.Clone(config.Percentiles)
+	config.Sources = slices.Clone(config.Sources)
 	t := &Tracker{config: config, regionNumbers: regionNumbers, state: newState(config.MemoryLimit)}
 
 	var result C.pageload_TrackerOrConfigError

@@ -45,6 +45,11 @@ func TestBadSettingsAreExplained(t *testing.T) {
 		"percentile NaN ":      func(c *Config) { c.Percentiles[0] = math.NaN() },
 		"percentile 50.00001 ": func(c *Config) { c.Percentiles[0] = 50.00001 },
 		"at least 36536 bytes": func(c *Config) { c.MemoryLimit = 0 },
+		"name is empty":        func(c *Config) { c.Sources = []string{"a", ""} },
+		"2 has the same name":  func(c *Config) { c.Sources = []string{"a", "b", "a"} },
+		"a name and sources":   func(c *Config) { c.Name, c.Send, c.Sources = "a", func([]byte) {}, []string{"b"} },
+		"needs both a Name":    func(c *Config) { c.Name = "a" },
+		"a Name and a Send":    func(c *Config) { c.Send = func([]byte) {} },
 	} {
 		config := minutes()
 		spoil(&config)
