@@ -49,6 +49,10 @@ type stream struct {
 	accepted     []Measurement
 	reportedTo   map[Window]int64
 	seen         map[string]bool // The kinds of answer that have been checked.
+	isFinished   bool
+
+	heardInFull map[sourceSecond]bool         // It has an entry for each second of each parcel that it took.
+	sentInParts map[Measurement]time.Duration // How finely each of their loads' doublings had been cut.
 }
 
 func TestEveryReportIsRightForWhatWasAccepted(t *testing.T) {
@@ -80,13 +84,19 @@ func TestEveryReportIsRightForWhatWasAccepted(t *testing.T) {
 }
 
 func startStream(t *testing.T, random *rand.Rand, seen map[string]bool) *stream {
-	s := &stream{T: t, config: anyConfig(random), reportedTo: map[Window]int64{}, seen: seen}
+	config, hasPlenty := anyConfig(random), random.IntN(10) == 0
+	now := time.Unix(anySize(random, 37), anySize(random, 30)).In(time.FixedZone("", -5*3600))
+	return startStreamAt(t, config, hasPlenty, now, seen)
+}
+
+// startStreamAt sets the smallest memory limit that's allowed, unless it has plenty.
+func startStreamAt(t *testing.T, config Config, hasPlenty bool, now time.Time, seen map[string]bool) *stream {
+	s := &stream{T: t, config: config, started: now, now: now, reportedTo: map[Window]int64{}, seen: seen}
+	s.heardInFull, s.sentInParts = map[sourceSecond]bool{}, map[Measurement]time.Duration{}
 	s.config.MemoryLimit, s.buckets = smallestLimit(t, s.config), 64
-	if random.IntN(10) == 0 {
+	if hasPlenty {
 		s.config.MemoryLimit, s.buckets = math.MaxInt64, math.MaxInt
 	}
-	s.started = time.Unix(anySize(random, 37), anySize(random, 30)).In(time.FixedZone("", -5*3600))
-	s.now = s.started
 	for _, window := range s.config.Windows {
 		s.reportedTo[window] = roundDown(s.earliest(), window.Step)
 	}
@@ -154,6 +164,10 @@ func (s *stream) advance(random *rand.Rand) {
 	if random.IntN(8) == 0 {
 		to = time.Unix(random.Int64N(s.now.Unix()+1), 0)
 	}
+	s.advanceTo(to)
+}
+
+func (s *stream) advanceTo(to time.Time) {
 	if to.After(s.now) {
 		s.now = to
 	}
@@ -162,6 +176,7 @@ func (s *stream) advance(random *rand.Rand) {
 }
 
 func (s *stream) finish() {
+	s.isFinished = true
 	reports, err := s.tracker.Finish()
 	s.checkReports(reports, err, func(window Window) int64 {
 		end := roundDown(s.now.Unix(), window.Step)
@@ -201,7 +216,11 @@ func (s *stream) checkReports(reports []Report, err error, due func(Window) int6
 }
 
 func (s *stream) checkReport(report Report) {
-	if report.Partial != (report.Start.Before(s.started) || report.End.Unix() > s.earliest()) {
+	missing := s.missingFrom(report)
+	if !slices.Equal(report.Missing, missing) {
+		s.Fatalf("got %+v, want %q to be missing", report, missing)
+	}
+	if report.Partial != (report.Start.Before(s.started) || report.End.Unix() > s.earliest() || missing != nil) {
 		s.Fatalf("got %+v at %v, from a tracker that began at %v", report, s.now, s.started)
 	}
 	s.seen[fmt.Sprint("partial ", report.Partial)] = true
@@ -235,6 +254,11 @@ func (s *stream) checkSummary(summary Summary, loads []Measurement) {
 	slices.Sort(finished)
 
 	parts := mostParts(times, s.buckets)
+	for _, load := range loads {
+		if sent, wasSent := s.sentInParts[load]; wasSent {
+			parts = min(parts, sent)
+		}
+	}
 	if summary.Count != int64(len(times)) || summary.Timeouts != int64(len(times)-len(finished)) ||
 		summary.RelativeError != 1/float64(parts) || len(summary.Estimates) != len(s.config.Percentiles) {
 		s.Fatalf("got %+v, want %d loads, of which %d finished, and an error of 1/%d", summary, len(times), len(finished), parts)
