@@ -59,5 +59,6 @@ void pageload_pool_release(void *context, void *contents) {
 void pageload_pool_free_spares(Pool *pool) {
   for (Shelf *shelf = pool->shelves; shelf < pool->shelves + shelf_count; shelf++) {
     while (shelf->top) free_block(pool, take_spare(shelf));
+    shelf->size = 0;
   }
 }

@@ -26,4 +26,5 @@ typedef struct {
 void *pageload_pool_allocate(void *context, size_t size);
 void pageload_pool_release(void *context, void *contents);
 
+// This also lets each shelf be used for another size.
 void pageload_pool_free_spares(Pool *pool);

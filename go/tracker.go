@@ -69,6 +69,8 @@ func New(config Config, now time.Time) (*Tracker, error) {
 		return nil, configError((*C.pageload_ConfigError)(unsafe.Pointer(&result.anon0)))
 	}
 	t.state.tracker = *(*C.pageload_Tracker)(unsafe.Pointer(&result.anon0))
+	// The names' blocks are kept until the end, so they shouldn't each have one of the pool's shelves.
+	C.pageload_pool_free_spares(&t.state.pool)
 	return t, nil
 }
 

@@ -33,6 +33,32 @@ func TestThreadsThatTakeTurnsStayWithinTheLimit(t *testing.T) {
 	}
 }
 
+// Long names of many lengths are blocks of many sizes, which mustn't crowd the histograms out of the pool.
+func TestASenderAndItsReceiverStayWithinTheirLimits(t *testing.T) {
+	if ranInOwnProcess(t) {
+		return
+	}
+	threads := startThreads(t, 8)
+	config := lastMinute()
+	for i := range config.Regions {
+		config.Regions[i] += strings.Repeat(".", 1024+16*i)
+	}
+	config.Sources = []string{"a"}
+	receiver := startStream(t, config)
+	config.Sources, config.Name, config.Send = nil, "a", func(parcel []byte) {
+		if err := receiver.tracker.Receive(parcel); err != nil {
+			t.Error(err)
+		}
+		receiver.pass(1, 0)
+	}
+	sender := startStream(t, config)
+	sender.config.MemoryLimit += receiver.config.MemoryLimit
+	for _, onThread := range threads {
+		onThread(func() { sender.pass(60, 200) })
+		sender.expectWithinLimit()
+	}
+}
+
 // Busy and quiet stretches follow each other, each on any thread, with any settings.
 func TestNoStreamTakesTheProcessPastTheLimit(t *testing.T) {
 	for seed := range uint64(24) {
