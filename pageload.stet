@@ -1,6 +1,7 @@
 // Summarizes an endless stream of page load times as rolling percentiles, in fixed memory.
 // go/ has the package that Go programs import.
 import ./src/config { Config, ConfigError }
+import ./src/grid
 import ./src/measurements { Measurement }
 import ./src/outbox { Outbox }
 import ./src/parcels { Parcel, Refusal }
@@ -89,6 +90,12 @@ fn Tracker.record(edit self, measurement: Measurement) -> Verdict {
 // Takes the whole of a parcel, or refuses it and changes nothing. The bytes may be anything.
 export fn Tracker.receive(edit self, bytes: [u8]) fails Refusal {
   @take_parcel(parcels.read(bytes, @timeline.config, @timeline.shape))
+}
+
+// No sender can make a larger parcel for this tracker's sources and regions, so a caller needn't
+// read more than this from the network.
+export fn Tracker.max_parcel_size(self) -> Int {
+  parcels.largest_size(@timeline.config, grid.finest_cell_count)
 }
 
 fn Tracker.take_parcel(edit self, parcel: Parcel) fails Refusal {

@@ -42,6 +42,18 @@ func (t *Tracker) Receive(parcel []byte) error {
 	return err
 }
 
+// MaxParcelSize returns the most bytes that a sender could put in a parcel for this Tracker's Sources
+// and Regions, which is about 300 KB for each region. There's no need to read more from the network.
+func (t *Tracker) MaxParcelSize() (int64, error) {
+	var size C.int64_t
+	t.mutex.Lock()
+	defer t.mutex.Unlock()
+	err := t.call(func(state *C.State) C.pageload_TryStatus {
+		return C.pageload_try_Tracker_max_parcel_size(&state.heap, &state.tracker, &size)
+	})
+	return int64(size), err
+}
+
 //export pageloadCollectParcel
 func pageloadCollectParcel(context unsafe.Pointer, parcel C.pageload_Bytes) {
 	out := outputAt(context)

@@ -25,6 +25,10 @@ const (
 	readTimeout = 10 * time.Second
 	// This leaves time to answer the slowest request, and for Shutdown, which polls, to see it end.
 	shutdownGrace = readTimeout + 2*time.Second
+
+	usualLateness = 5 * time.Second
+	// This waits for a sender that has the usual lateness, through all of its tries.
+	receiverLateness = 40 * time.Second
 )
 
 func main() {
@@ -33,15 +37,23 @@ func main() {
 	length := flag.Duration("window", time.Minute, "how much time each report covers")
 	step := flag.Duration("step", 10*time.Second, "how often to report")
 	memory := flag.Int64("memory", 4<<20, "the tracker's memory limit, in bytes")
+	lateness := flag.Duration("lateness", usualLateness, "how long to wait for late loads and parcels; with -sources, the default is 40s")
+	sources := flag.String("sources", "", "the names of the collectors that send to this one, separated by commas")
 	flag.Parse()
 
 	config := pageload.Config{
 		Regions:     strings.Split(*regions, ","),
 		Windows:     []pageload.Window{{Length: *length, Step: *step}},
 		Percentiles: []float64{50, 95, 99},
-		MaxLateness: 5 * time.Second,
+		MaxLateness: *lateness,
 		MaxLead:     5 * time.Second,
 		MemoryLimit: *memory,
+	}
+	if *sources != "" {
+		config.Sources = strings.Split(*sources, ",")
+		if !wasGiven("lateness") {
+			config.MaxLateness = receiverLateness
+		}
 	}
 	listener, err := net.Listen("tcp", *address)
 	if err != nil {
@@ -53,6 +65,11 @@ func main() {
 	if err := run(ctx, config, listener, os.Stdout); err != nil {
 		log.Fatal(err)
 	}
+}
+
+func wasGiven(name string) (found bool) {
+	flag.Visit(func(given *flag.Flag) { found = found || given.Name == name })
+	return found
 }
 
 // run collects until ctx ends, and then prints the windows that were still open.
@@ -108,6 +125,9 @@ func printReport(out io.Writer, report pageload.Report, regions []string) error 
 	fmt.Fprint(table, report.Start.Format(time.RFC3339), " to ", report.End.Format(time.RFC3339))
 	if report.Partial {
 		fmt.Fprint(table, " (partial)")
+	}
+	if len(report.Missing) > 0 {
+		fmt.Fprint(table, " missing ", strings.Join(report.Missing, ", "))
 	}
 	fmt.Fprintln(table)
 

@@ -2,6 +2,7 @@ package main
 
 import (
 	"encoding/json"
+	"errors"
 	"fmt"
 	"io"
 	"net/http"
@@ -20,7 +21,8 @@ type beacon struct {
 	TimedOut bool       `json:"timed_out"`
 }
 
-// routes serves POST /loads, which takes a JSON array of beacons and says which were refused.
+// routes serves POST /loads, which takes a JSON array of beacons and says which were refused, and
+// POST /parcels, which takes one parcel from another collector.
 func routes(tracker *pageload.Tracker) http.Handler {
 	mux := http.NewServeMux()
 	mux.HandleFunc("POST /loads", func(w http.ResponseWriter, request *http.Request) {
@@ -40,7 +42,41 @@ func routes(tracker *pageload.Tracker) http.Handler {
 			fmt.Fprintf(w, "load %d: %v\n", refusal.Index, refusal.Reason)
 		}
 	})
+	mux.HandleFunc("POST /parcels", func(w http.ResponseWriter, request *http.Request) {
+		if status, err := takeParcel(tracker, w, request); err != nil {
+			http.Error(w, err.Error(), status)
+			return
+		}
+		fmt.Fprintln(w, "accepted")
+	})
 	return mux
+}
+
+// takeParcel gives a parcel to the tracker. An error's status tells the sender whether to try again.
+func takeParcel(tracker *pageload.Tracker, w http.ResponseWriter, request *http.Request) (int, error) {
+	largest, err := tracker.MaxParcelSize()
+	if err != nil {
+		return http.StatusServiceUnavailable, err
+	}
+
+	// Reading on past a small limit lets the tracker say just what's wrong with a stray parcel.
+	parcel, err := io.ReadAll(http.MaxBytesReader(w, request.Body, max(largest, maxBodyBytes)))
+	if tooLarge := new(http.MaxBytesError); errors.As(err, &tooLarge) {
+		return http.StatusRequestEntityTooLarge, errors.New("no parcel for this collector's sources and regions is so large")
+	} else if err != nil {
+		return http.StatusRequestTimeout, err
+	}
+
+	switch err := tracker.Receive(parcel); {
+	case err == nil:
+		return http.StatusOK, nil
+	case errors.Is(err, pageload.ErrClosed):
+		return http.StatusServiceUnavailable, err
+	case errors.Is(err, pageload.ErrTooEarly):
+		return http.StatusTooEarly, err
+	default:
+		return http.StatusUnprocessableEntity, err
+	}
 }
 
 func readBatch(body io.Reader) ([]pageload.Measurement, error) {
