@@ -37,4 +37,5 @@
 - `Finish` hands over the open seconds up to the last one that has loads, and no further.
 - If several reasons for refusing a parcel are true, it gets the first of: a wrong size or checksum (damaged), unknown source, unknown region, too late, too early, repeat. A tracker with no sources knows no source.
 - Settings are refused if they have an empty or repeated source, or both a name and sources. In Go, `Name` and `Send` have to be set together.
-- A sending collector tries a parcel for 30 seconds, and for no more than 5 once it has finished. A refusal is final, unless it's for being too early. It logs each parcel that's refused or given up on.
+- A sending collector tries a parcel for 30 seconds, and for no more than 5 once it has finished. A refusal is final, and is logged, as is each parcel that's given up on. But one that's too early is tried again, and is only logged if it's given up on. A try lasts up to 10 seconds, and one whose reply was lost is followed by a refusal as a repeat.
+- The collector's lateness is 5 seconds, or 40 if it has sources, unless it's told otherwise.

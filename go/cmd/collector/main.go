@@ -1,5 +1,5 @@
 // Collector is a small caller of the pageload package. It takes page loads over HTTP, and prints
-// each window as it closes.
+// each window as it closes. Several can send their loads to one more, which reports on them all.
 package main
 
 import (
@@ -39,6 +39,8 @@ func main() {
 	memory := flag.Int64("memory", 4<<20, "the tracker's memory limit, in bytes")
 	lateness := flag.Duration("lateness", usualLateness, "how long to wait for late loads and parcels; with -sources, the default is 40s")
 	sources := flag.String("sources", "", "the names of the collectors that send to this one, separated by commas")
+	name := flag.String("name", "", "this collector's name, if it sends to another")
+	sendTo := flag.String("send-to", "", "the URL of the collector to send to, such as http://127.0.0.1:8080")
 	flag.Parse()
 
 	config := pageload.Config{
@@ -55,6 +57,17 @@ func main() {
 			config.MaxLateness = receiverLateness
 		}
 	}
+	if (*name == "") != (*sendTo == "") {
+		log.Fatal("a sender needs both -name and -send-to")
+	}
+	finishSending := func() {}
+	if *name != "" {
+		courier, err := newCourier(*sendTo, log.Default())
+		if err != nil {
+			log.Fatal(err)
+		}
+		config.Name, config.Send, finishSending = *name, courier.send, courier.finish
+	}
 	listener, err := net.Listen("tcp", *address)
 	if err != nil {
 		log.Fatal(err)
@@ -62,7 +75,9 @@ func main() {
 
 	ctx, stop := signal.NotifyContext(context.Background(), os.Interrupt, syscall.SIGTERM)
 	defer stop()
-	if err := run(ctx, config, listener, os.Stdout); err != nil {
+	err = run(ctx, config, listener, os.Stdout)
+	finishSending()
+	if err != nil {
 		log.Fatal(err)
 	}
 }
