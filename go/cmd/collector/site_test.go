@@ -1,0 +1,119 @@
+package main
+
+// This runs collectors as real processes, each of which is this test program with a collector's flags.
+
+import (
+	"fmt"
+	"io"
+	"net"
+	"net/http"
+	"os"
+	"os/exec"
+	"path/filepath"
+	"strings"
+	"testing"
+	"time"
+)
+
+func TestMain(m *testing.M) {
+	if os.Getenv("BE_A_COLLECTOR") != "" {
+		main()
+		return
+	}
+	m.Run()
+}
+
+type process struct {
+	*testing.T
+	command    *exec.Cmd
+	url, print string // It prints and logs to the file named by print.
+}
+
+func startProcess(t *testing.T, flags ...string) *process {
+	listener, err := net.Listen("tcp", "127.0.0.1:0")
+	if err != nil {
+		t.Fatal(err)
+	}
+	listener.Close()
+	address := listener.Addr().String()
+	out, err := os.Create(filepath.Join(t.TempDir(), "out"))
+	if err != nil {
+		t.Fatal(err)
+	}
+	defer out.Close()
+
+	command := exec.CommandContext(t.Context(), os.Args[0], append(flags, "-listen", address, "-window", "1s", "-step", "1s")...)
+	command.Env, command.Stdout, command.Stderr = append(os.Environ(), "BE_A_COLLECTOR=1"), out, out
+	if err := command.Start(); err != nil {
+		t.Fatal(err)
+	}
+	t.Cleanup(func() { command.Wait() })
+	p := &process{t, command, "http://" + address, out.Name()}
+	p.waitFor("Z to ")
+	return p
+}
+
+func (p *process) waitFor(text string) {
+	p.Helper()
+	for start := time.Now(); ; time.Sleep(20 * time.Millisecond) {
+		printed, err := os.ReadFile(p.print)
+		if strings.Contains(string(printed), text) {
+			return
+		}
+		if err != nil || time.Since(start) > 30*time.Second {
+			p.Fatalf("want %q, and got %v and\n%s", text, err, printed)
+		}
+	}
+}
+
+func (p *process) postLoad(at time.Time) {
+	p.Helper()
+	body := fmt.Sprintf(`[{"region": "eu", "took": "1s", "at": %q}]`, at.Format(time.RFC3339))
+	response, err := http.Post(p.url+"/loads", "application/json", strings.NewReader(body))
+	if err != nil {
+		p.Fatal(err)
+	}
+	defer response.Body.Close()
+	if reply, err := io.ReadAll(response.Body); string(reply) != "accepted 1 of 1\n" {
+		p.Fatalf("got %q and %v", reply, err)
+	}
+}
+
+func (p *process) stop() {
+	p.Helper()
+	p.command.Process.Signal(os.Interrupt)
+	if err := p.command.Wait(); err != nil {
+		p.Fatal(err)
+	}
+}
+
+// window returns how the report on one second begins.
+func window(at time.Time, marks string, loads int) string {
+	start, end := at.UTC().Format(time.RFC3339), at.UTC().Add(time.Second).Format(time.RFC3339)
+	return fmt.Sprintf("%s to %s%s\n  overall  loads %d ", start, end, marks, loads)
+}
+
+func TestThreeCollectorsMakeOneReport(t *testing.T) {
+	t.Parallel()
+	receiver := startProcess(t, "-sources", "a,b", "-lateness", "6s")
+	a := startProcess(t, "-name", "a", "-send-to", receiver.url, "-lateness", "1s")
+	b := startProcess(t, "-name", "b", "-send-to", receiver.url, "-lateness", "1s")
+
+	at := time.Now().Add(time.Second)
+	a.postLoad(at)
+	b.postLoad(at)
+	receiver.waitFor(window(at, "", 2))
+
+	b.stop()
+	receiver.waitFor(window(time.Now(), " (partial) missing b", 0))
+
+	receiver.stop()
+	at = time.Now().Add(time.Second)
+	a.postLoad(at)
+	a.waitFor(window(at, "", 1))
+	if waited := time.Since(at); waited > 6*time.Second {
+		t.Errorf("a report that was due in 3s took %v", waited)
+	}
+	a.stop()
+	a.waitFor("given up on")
+}
