@@ -53,3 +53,49 @@ func Example() {
 	// eu 500 [p50 1.992s to 1.996s p99 2.972s to 2.984s p99.9 too few (needs 1000)]
 	// us 500 [p50 1.998s to 2.002s p99 at least 30s p99.9 too few (needs 1000)]
 }
+
+func Example_site() {
+	noon := time.Date(2027, 1, 8, 12, 0, 0, 0, time.UTC)
+	check := func(err error) {
+		if err != nil {
+			log.Fatal(err)
+		}
+	}
+	usual := pageload.Config{
+		Regions:     []string{"eu", "us"},
+		Windows:     []pageload.Window{{Length: 10 * time.Second, Step: 10 * time.Second}},
+		Percentiles: []float64{50},
+		MaxLateness: 2 * time.Second,
+		MaxLead:     10 * time.Second,
+		MemoryLimit: 4 << 20,
+	}
+
+	config := usual
+	config.Sources, config.MaxLateness = []string{"a", "b"}, 20*time.Second
+	receiver, err := pageload.New(config, noon)
+	check(err)
+	defer receiver.Close()
+
+	for name, took := range map[string]time.Duration{"a": time.Second, "b": 3 * time.Second} {
+		config := usual
+		config.Name = name
+		config.Send = func(parcel []byte) { check(receiver.Receive(parcel)) } // This would cross a network.
+		sender, err := pageload.New(config, noon)
+		check(err)
+		check(sender.Record(pageload.Measurement{Region: "eu", At: noon, LoadTime: took}))
+		_, err = sender.Advance(noon.Add(12 * time.Second))
+		check(err)
+		sender.Close()
+	}
+
+	// The senders weren't there before noon, or after the first window.
+	reports, err := receiver.Advance(noon.Add(40 * time.Second))
+	check(err)
+	for _, report := range reports {
+		fmt.Println(report.End.Format(time.TimeOnly), report.Overall.Count, report.Overall.Estimates, "missing", report.Missing)
+	}
+	// Output:
+	// 12:00:00 0 [p50 too few (needs 2)] missing [a b]
+	// 12:00:10 2 [p50 1s to 1s] missing []
+	// 12:00:20 0 [p50 too few (needs 2)] missing [a b]
+}
