@@ -5,7 +5,7 @@ import ./src/grid
 import ./src/measurements { Measurement }
 import ./src/outbox { Outbox }
 import ./src/parcels { Parcel, Refusal }
-import ./src/sources { Source }
+import ./src/sources { Source, are_missing }
 import ./src/timeline { Report, Timeline, Watched, times_reported }
 
 pub type Verdict = accepted | unknown_region | negative_time | too_late | too_early
@@ -28,6 +28,13 @@ pub unique type Tracker {
     }
   }
   claim every report in @timeline.reported { report.is_partial == @may_have_missed_some(report) }
+  claim every report in @timeline.reported {
+    are_missing(report.missing, @sources, report.start, report.end)
+  }
+  claim @sources.size == @timeline.config.sources.size
+  claim every source in @sources {
+    source.first_open() == @now.seconds() - @timeline.config.max_lateness
+  }
   claim every second in @timeline.open_seconds {
     -Int(@timeline.config.max_lateness)
       <= second.start - @now.seconds()
@@ -46,12 +53,19 @@ export fn Tracker.new(config: Config, now: Moment) -> Tracker fails ConfigError 
       and result.now == now
       and result.timeline.config == config
       and result.timeline.accepted.size == 0
+      and every source in result.sources { source.labels.size == 0 }
   }
 
   first_second = now.seconds() - config.max_lateness
   timeline = Timeline.new(config, first_second)
   outbox = if config.is_sender() { Outbox.new(timeline, first_second) } else { none }
-  Tracker { started: now, now, timeline, outbox, sources: config.sources.map(_ => Source.new()) }
+  Tracker {
+    started: now,
+    now,
+    timeline,
+    outbox,
+    sources: config.sources.map(_ => Source.new(first_second)),
+  }
 }
 
 export fn describe(error: ConfigError) -> Text { "{error}" }
@@ -63,7 +77,7 @@ export fn Tracker.record_all(edit self, batch: [Measurement], edit verdicts: [Ve
   claim every at, each in batch { (old self).is_right_verdict(each, verdicts[at]) }
   claim @timeline.accepted
     == old @timeline.accepted + batch.filter(each => (old self).should_accept(each))
-  claim @has_only_recorded_since(old self)
+  claim @has_only_recorded_since(old self) and identical(@sources, old @sources)
 
   for at, measurement in batch { verdicts[at] = @record(measurement) }
 }
@@ -76,7 +90,7 @@ fn Tracker.record(edit self, measurement: Measurement) -> Verdict {
     identical(self, old self)
   }
 
-  claim @has_only_recorded_since(old self)
+  claim @has_only_recorded_since(old self) and identical(@sources, old @sources)
 
   if not 0 <= measurement.region < @timeline.config.region_count { return :unknown_region }
   if measurement.nanoseconds < 0 { return :negative_time }
@@ -89,6 +103,9 @@ fn Tracker.record(edit self, measurement: Measurement) -> Verdict {
 
 // Takes the whole of a parcel, or refuses it and changes nothing. The bytes may be anything.
 export fn Tracker.receive(edit self, bytes: [u8]) fails Refusal {
+  claim if fails { identical(self, old self) }
+  claim @has_only_recorded_since(old self)
+
   @take_parcel(parcels.read(bytes, @timeline.config, @timeline.shape))
 }
 
@@ -98,11 +115,36 @@ export fn Tracker.max_parcel_size(self) -> Int {
   parcels.largest_size(@timeline.config, grid.finest_cell_count)
 }
 
+// This is proved for any parcel, whichever loads went into its buckets.
 fn Tracker.take_parcel(edit self, parcel: Parcel) fails Refusal {
+  proved require parcel.is_for(@timeline.config)
+
+  spec is_late = old @now.seconds() - parcel.label.seconds.start > old @timeline.config.max_lateness
+  spec is_early = parcel.label.seconds.end - 1 - old @now.seconds() > old @timeline.config.max_lead
+  spec is_repeat = (old @sources)[parcel.source].has_sent_any(parcel.label.seconds)
+
+  claim fails == (is_late or is_early or is_repeat)
+  claim if fails {
+    (fails :too_late and is_late)
+      or (fails :too_early and is_early)
+      or (fails :repeat and is_repeat)
+  }
+
+  claim if fails { identical(self, old self) }
+  claim if succeeds {
+    @timeline.accepted == old @timeline.accepted + parcel.measurements()
+      and every at, source in @sources {
+        source.labels
+          == (old @sources)[at].labels + if at == parcel.source { [parcel.label] } else { [] }
+      }
+  }
+
+  claim @has_only_recorded_since(old self)
+
   seconds = parcel.label.seconds
   if seconds.start < @first_open_second(@now) { fail :too_late }
   if seconds.end - 1 > @now.seconds() + @timeline.config.max_lead { fail :too_early }
-  if @sources[parcel.source].taken.has_any(seconds) { fail :repeat }
+  if @sources[parcel.source].is_repeat(seconds) { fail :repeat }
 
   @sources[parcel.source].accept(parcel.label)
   if parcel.loads is some(second) { @timeline.record_second(second) }
@@ -123,6 +165,7 @@ export fn Tracker.advance(edit self, now: Moment, emit: fn(Report)) {
 export fn Tracker.advance_and_send(edit self, now: Moment, emit: fn(Report), send: fn([u8])) {
   claim @now == max(old @now, now) and @started == old @started
   claim @timeline.config == old @timeline.config and @timeline.accepted == old @timeline.accepted
+  claim every at, source in @sources { source.labels == (old @sources)[at].labels }
 
   later = max(@now, now)
   watched = @watched_by(later)
@@ -155,6 +198,7 @@ export fn Tracker.finish_and_send(take self, emit: fn(Report), send: fn([u8])) {
     and timeline.accepted == old @timeline.accepted
     and every report in timeline.reported {
       report.is_partial == (old self).may_have_missed_some(report)
+        and are_missing(report.missing, old @sources, report.start, report.end)
     }
 }
 

@@ -77,7 +77,17 @@ pub fn Config.histogram_capacity(self) -> Capacity fails ConfigError {
   needed = Int.of(@peak_bytes(grid.coarsest_cell_count)) else fail :too_large
   if @memory_limit < needed { fail :too_little_memory(needed) }
 
-  capacity_with(Int(i128(@memory_limit - needed) / @most_histograms()))
+  share = Int(i128(@memory_limit - needed) / @most_histograms())
+  capacity = capacity_with(share)
+  proof share_is_largest(
+    @memory_limit - needed,
+    @histograms_for(@most_panes()),
+    share,
+    extra_bytes(capacity + 1),
+  )
+  proof bytes_grow(self, capacity)
+  proof bytes_grow(self, capacity + 1)
+  capacity
 }
 
 pub fn Config.is_sender(self) -> Bool { not @name.is_empty() }
@@ -211,4 +221,20 @@ pub spec fn Config.most_panes(self) -> Int {
 
 pub spec fn Window.step_count(self) -> Int {
   if @step == 0 { 0 } else { @length / @step }
+}
+
+// How much more a histogram is charged than the smallest one.
+spec fn extra_bytes(capacity: Int) -> Int {
+  40 * (capacity - 64) + if capacity > 3200 { 4096 } else { 0 }
+}
+
+proof fn share_is_largest(bytes: Int, histograms: Int, share: Int, more: Int) {
+  require bytes >= 0, histograms > 0, share == bytes / histograms
+
+  claim if more > share { histograms * more > bytes }
+}
+
+proof fn bytes_grow(config: Config, capacity: Int) {
+  claim config.bytes_for(config.most_panes(), capacity) - config.bytes_for(config.most_panes(), 64)
+    == config.histograms_for(config.most_panes()) * extra_bytes(capacity)
 }

@@ -80,6 +80,7 @@ pub fn Histogram.record_bucket(edit self, bucket: Bucket, precision: Precision) 
 
   proof grid.cells_nest(bucket.low, bucket.high, precision, @precision)
   add(edit @buckets, edit @precision, bucket, @capacity)
+  proof stand_ins_fit(bucket, precision)
   @loads = proof_only(@loads + stand_ins(bucket))
 }
 
@@ -261,7 +262,11 @@ pub spec fn stand_ins(bucket: Bucket) -> [Load] {
     + copies(Load { time: bucket.shortest_cutoff, timed_out: true }, bucket.timed_out)
 }
 
-spec fn copies(load: Load, count: Int) -> [Load] { range_list(0, count).map(_ => load) }
+spec fn copies(load: Load, count: Int) -> [Load] {
+  claim result.size == max(count, 0) and every each in result { each == load }
+
+  if count <= 0 { [] } else { copies(load, count - 1) + [load] }
+}
 
 // `whole` counts the loads of both `a` and `b`, and is no surer of their times than they are.
 spec fn covers(whole: [Bucket], a: [Bucket], b: [Bucket]) -> Bool {
@@ -281,4 +286,10 @@ proof fn coarsest_grid_has_room(buckets: [Bucket]) {
   if fits_grid(buckets, 0) {
     pigeonhole_in_range(buckets, bucket => bucket.low.bit_width(), 0, grid.coarsest_cell_count)
   }
+}
+
+proof fn stand_ins_fit(bucket: Bucket, precision: Precision) {
+  require fits_cell(bucket, precision)
+
+  claim describes([bucket], stand_ins(bucket))
 }

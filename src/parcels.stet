@@ -14,6 +14,7 @@ import cursor { Cursor }
 import ./config { Config }
 import ./grid { Precision }
 import ./histogram { Bucket, Capacity, Count, Histogram }
+import ./measurements { Measurement }
 import ./panes { Pane, PaneShape }
 import ./spans { Span }
 
@@ -22,6 +23,20 @@ pub data Label { seconds: Span, is_whole: Bool }
 
 // A parcel that has been read, in its receiver's terms. One with loads is for a single second.
 pub data Parcel { source: Size, label: Label, loads: Pane? }
+
+pub spec fn Parcel.is_for(self, config: Config) -> Bool {
+  @source < config.sources.size
+    and @label.seconds.start < @label.seconds.end
+    and if @loads is some(pane) {
+      pane.start == @label.seconds.start and pane.start + 1 == @label.seconds.end and pane.lasts(1)
+    } else {
+      true
+    }
+}
+
+pub spec fn Parcel.measurements(self) -> [Measurement] {
+  if @loads is some(pane) { pane.measurements } else { [] }
+}
 
 pub type Refusal = damaged | unknown_source | unknown_region | too_late | too_early | repeat
 
@@ -84,6 +99,8 @@ fn put_number(edit out: List<u8>, number: Int) { out.put_be64(u64.wrap(number)) 
 // Anyone can forge a checksum, so this trusts nothing in the bytes. Buckets go straight into a pane
 // of the receiver's own shape, so no parcel needs more memory than that.
 pub fn read(bytes: [u8], config: Config, shape: PaneShape) -> Parcel fails Refusal {
+  claim if succeeds { result.is_for(config) }
+
   var input = cursor.new(unwrap(bytes) else fail :damaged)
   seconds = Span { start: read_number(edit input), end: read_number(edit input) }
   whole = read_byte(edit input)
@@ -109,6 +126,8 @@ fn unwrap(bytes: [u8]) -> [u8]? {
 
 fn read_loads(edit input: Cursor, second: Int, config: Config, shape: PaneShape) -> Pane
     fails Refusal {
+  claim if succeeds { result.start == second and result.lasts(1) }
+
   var pane = Pane.new(second, shape), allowed = most_loads(config)
   while not input.is_at_end() {
     wanted = read_name(edit input)

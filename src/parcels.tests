@@ -1,5 +1,4 @@
 import ./config { Window }
-import ./measurements { Measurement }
 import ./samples { names, scattered_loads }
 
 const sender = Config {

@@ -5,31 +5,78 @@ pub data Span { start: Int, end: Int }
 
 // A set of seconds that can forget the old ones. Seconds in a row share a span, so there's usually
 // just one, however long it gets.
-pub type SecondSet { pub readonly spans: List<Span> = [] }
+pub type SecondSet {
+  pub readonly spans: List<Span> = [],
+  // Every span that was ever added, and the first second that still can be.
+  pub readonly added: ProofOnly<List<Span>> = proof_only([]),
+  pub readonly first: ProofOnly<Int>,
+}
+  claim every span in @spans { is_run_of(span, @added) and span.end >= @first }
+  claim every second: Int {
+    if second + 1 >= @first and is_in(second, @added) { is_in(second, @spans) }
+  }
+  claim @spans.all_distinct(span => span.end)
 
-pub fn SecondSet.new() -> SecondSet { SecondSet {} }
+pub fn SecondSet.new(first: Int) -> SecondSet {
+  claim result.first == first and result.added.size == 0
+
+  SecondSet { first: proof_only(first) }
+}
 
 pub fn SecondSet.has_any(self, seconds: Span) -> Bool {
+  proved require @first <= seconds.start < seconds.end
+
+  claim result == any second in seconds.start..seconds.end { is_in(second, @added) }
+
   @spans.any(span => span.start < seconds.end and seconds.start < span.end)
 }
 
 pub fn SecondSet.has_all(self, seconds: Span) -> Bool {
+  proved require seconds.start < seconds.end and @first <= seconds.end
+
+  claim result == every second in seconds.start..seconds.end { is_in(second, @added) }
+
   @spans.any(span => span.start <= seconds.start and seconds.end <= span.end)
 }
 
 // Adds some seconds that it doesn't have.
 pub fn SecondSet.add(edit self, seconds: Span) {
+  proved require @first <= seconds.start < seconds.end
+  proved require every second in seconds.start..seconds.end { not is_in(second, @added) }
+
+  claim @added == old @added + [seconds] and @first == old @first
+
   var joined = seconds
-  if @spans.find_where(span => span.end == seconds.start) is some(before) {
-    joined.start = @spans.remove(before).start
+  if @spans.first_where(span => span.end == seconds.start) is some(before) {
+    joined.start = before.start
   }
 
-  if @spans.find_where(span => span.start == seconds.end) is some(after) {
-    joined.end = @spans.remove(after).end
-  }
-
+  if @spans.first_where(span => span.start == seconds.end) is some(after) { joined.end = after.end }
+  @spans.retain(span => span.start < joined.start or span.end > joined.end)
   @spans.push(joined)
+  @added = proof_only(@added + [seconds])
 }
 
 // Drops the spans that no second from `first` on could be in, or be joined to.
-pub fn SecondSet.forget_before(edit self, first: Int) { @spans.retain(span => span.end >= first) }
+pub fn SecondSet.forget_before(edit self, first: Int) {
+  proved require first >= @first
+
+  claim @first == first and @added == old @added
+
+  @spans.retain(span => span.end >= first)
+  @first = proof_only(first)
+}
+
+pub spec fn Span.has(self, second: Int) -> Bool { @start <= second < @end }
+
+pub spec fn is_in(second: Int, spans: [Span]) -> Bool {
+  any span in spans { span.has(second) }
+}
+
+// All of its seconds were added, and neither of those beside it was.
+spec fn is_run_of(span: Span, added: [Span]) -> Bool {
+  span.start < span.end
+    and not is_in(span.start - 1, added)
+    and not is_in(span.end, added)
+    and every second in span.start..span.end { is_in(second, added) }
+}

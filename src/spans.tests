@@ -1,7 +1,7 @@
 fn span(start: Int, end: Int) -> Span { Span { start, end } }
 
 test "seconds in a row share a span, in whatever order they're added" {
-  var set = SecondSet {}
+  var set = SecondSet.new(0)
   for seconds in [span(7, 9), span(0, 3), span(4, 5), span(3, 4)] { set.add(seconds) }
   expect set.spans.sorted_by(each => each.start) == [span(0, 5), span(7, 9)]
   expect set.has_any(span(4, 7)) and set.has_any(span(6, 20)) and not set.has_any(span(5, 7))
@@ -12,7 +12,7 @@ test "seconds in a row share a span, in whatever order they're added" {
 }
 
 test "a span is kept for as long as an open second could join it" {
-  var set = SecondSet {}
+  var set = SecondSet.new(0)
   set.add(span(0, 5))
   set.forget_before(5)
   expect set.spans == [span(0, 5)]

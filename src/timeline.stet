@@ -6,7 +6,7 @@ import ./config { Config, ConfigError, Window }
 import ./measurements { Measurement, during }
 import ./panes { Pane, PaneShape, are_in_order, find_or_insert, have_shape, times_held }
 import ./series { Series }
-import ./sources { Source, missing_from }
+import ./sources { Source, are_missing, missing_from }
 import ./spans { Span }
 import ./summary { Breakdown }
 
@@ -145,11 +145,13 @@ pub fn Timeline.close_before(
   sources: [Source],
   emit: fn(Report),
 ) {
+  proved require @is_remembered_by(sources)
+
   claim @has_closed_no_further(old self, until)
   claim every series in @all_series { series.end > until }
   claim every second in @open_seconds { second.start >= until }
   claim is_end_of(@open_seconds, old @open_seconds)
-  claim if are_marked(old @reported, watched) { are_marked(@reported, watched) }
+  claim if are_marked(old @reported, watched, sources) { are_marked(@reported, watched, sources) }
 
   while not @open_seconds.is_empty() and @open_seconds[0].start < until {
     @close_windows(@open_seconds[0].start, watched, sources, emit)
@@ -167,9 +169,11 @@ pub fn Timeline.close_all(
   sources: [Source],
   emit: fn(Report),
 ) {
+  proved require @is_remembered_by(sources)
+
   claim @config == old @config and @accepted == old @accepted
   claim @has_reported_everything()
-  claim if are_marked(old @reported, watched) { are_marked(@reported, watched) }
+  claim if are_marked(old @reported, watched, sources) { are_marked(@reported, watched, sources) }
 
   var until = now
   if @open_seconds.last() is some(newest) { until = max(until, newest.start + 1) }
@@ -203,10 +207,11 @@ fn Timeline.close_windows(
   emit: fn(Report),
 ) {
   proved require every second in @open_seconds { second.start >= until }
+  proved require @is_remembered_by(sources)
 
   claim @has_closed_no_further(old self, until) and identical(@open_seconds, old @open_seconds)
   claim every series in @all_series { series.end > until }
-  claim if are_marked(old @reported, watched) { are_marked(@reported, watched) }
+  claim if are_marked(old @reported, watched, sources) { are_marked(@reported, watched, sources) }
 
   for window in 0..@all_series.size {
     while @all_series[window].end <= until {
@@ -228,12 +233,13 @@ fn Timeline.close_window(
   emit: fn(Report),
 ) {
   proved require every second in @open_seconds { second.start >= until }
+  proved require @is_remembered_by(sources)
 
   claim @has_closed_no_further(old self, until) and identical(@open_seconds, old @open_seconds)
   claim every at, series in @all_series { at == window or identical(series, (old @all_series)[at]) }
   claim @all_series[window].closed_until() >= (old @all_series)[window].end
   claim @all_series[window].rolled_in == (old @all_series)[window].rolled_in
-  claim if are_marked(old @reported, watched) { are_marked(@reported, watched) }
+  claim if are_marked(old @reported, watched, sources) { are_marked(@reported, watched, sources) }
 
   spec before = self
   closed = @all_series[window].close(until, @config.percentiles)
@@ -273,11 +279,20 @@ pub spec fn Report.is_right_for(self, accepted: [Measurement], config: Config) -
     and @end - @start == window.length + (@window_count - 1) * window.step
 }
 
-// Just the reports that reach outside the watched seconds, or miss a source, are marked partial.
-pub spec fn are_marked(reports: [Report], watched: Watched) -> Bool {
+// The sources have forgotten nothing that a window which is still open needs.
+pub spec fn Timeline.is_remembered_by(self, sources: [Source]) -> Bool {
+  every source in sources {
+    every series in @all_series { source.first_open() <= series.end }
+  }
+}
+
+// Each report names its missing sources. Just those that have one, or reach outside the watched
+// seconds, are marked partial.
+pub spec fn are_marked(reports: [Report], watched: Watched, sources: [Source]) -> Bool {
   every report in reports {
-    report.is_partial
-      == (report.start < watched.start or report.end > watched.end or report.missing.size > 0)
+    are_missing(report.missing, sources, report.start, report.end)
+      and report.is_partial
+        == (report.start < watched.start or report.end > watched.end or report.missing.size > 0)
   }
 }
 
