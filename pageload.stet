@@ -40,6 +40,15 @@ pub unique type Tracker {
       <= second.start - @now.seconds()
       <= @timeline.config.max_lead
   }
+  // A sender has sent each second that has closed, and no other, with all of its measurements.
+  claim (@outbox is not none) == (@timeline.config.name.size > 0)
+  claim if @outbox is some(outbox) {
+    outbox.first == @timeline.first_second
+      and outbox.next == @now.seconds() - @timeline.config.max_lateness
+      and outbox.is_right_for(@timeline.accepted, @whole_seconds())
+  }
+  claim @outbox is none or @sources.size == 0
+  claim @timeline.is_open_from(@now.seconds() - @timeline.config.max_lateness)
   claim @started <= @now
   claim @timeline.first_second == @started.seconds() - @timeline.config.max_lateness
   claim every series in @timeline.all_series {
@@ -103,6 +112,7 @@ fn Tracker.record(edit self, measurement: Measurement) -> Verdict {
 
 // Takes the whole of a parcel, or refuses it and changes nothing. The bytes may be anything.
 export fn Tracker.receive(edit self, bytes: [u8]) fails Refusal {
+  claim if succeeds { Tracker.take_parcel returned _ }
   claim if fails { identical(self, old self) }
   claim @has_only_recorded_since(old self)
 
@@ -191,9 +201,13 @@ export fn Tracker.finish_and_send(take self, emit: fn(Report), send: fn([u8])) {
     outbox.send_before(newest.start + 1, timeline, watched, send)
   }
 
-  timeline.close_all(now, watched, @sources, emit)
+  // These stand in for claims, which couldn't speak of a tracker that's gone.
+  prove if sender is some(outbox) {
+    outbox.is_right_for(timeline.accepted, (old self).whole_seconds())
+      and every each in timeline.accepted { outbox.first <= each.second < outbox.next }
+  }
 
-  // This stands in for a claim, which couldn't speak of a tracker that's gone.
+  timeline.close_all(now, watched, @sources, emit)
   prove timeline.has_reported_everything()
     and timeline.accepted == old @timeline.accepted
     and every report in timeline.reported {
@@ -237,6 +251,14 @@ spec fn Tracker.may_have_missed_some(self, report: Report) -> Bool {
   report.start * 1_000_000 < @started.micros()
     or @now.seconds() - (report.end - 1) <= @timeline.config.max_lateness
     or report.missing.size > 0
+}
+
+// The seconds that began once the tracker had, and can't get any more measurements.
+spec fn Tracker.whole_seconds(self) -> Watched {
+  Watched {
+    start: (@started.micros() + 999_999).floor_div(1_000_000),
+    end: @now.seconds() - @timeline.config.max_lateness,
+  }
 }
 
 // No measurement, whatever its timestamp, moves the clock or closes a window.

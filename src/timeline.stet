@@ -108,6 +108,10 @@ pub fn Timeline.record(edit self, measurement: Measurement) {
   proved require is_near(measurement.second, @open_seconds, @config)
 
   claim @accepted == old @accepted + [measurement]
+  claim every first: Int {
+    if (old self).is_open_from(first) { @is_open_from(first) }
+  }
+
   claim identical(self, Timeline { ..old self, open_seconds: @open_seconds, accepted: @accepted })
   claim every second in @open_seconds {
     second.start == measurement.second
@@ -126,6 +130,10 @@ pub fn Timeline.record_second(edit self, loads: Pane) {
   proved require is_near(loads.start, @open_seconds, @config)
 
   claim @accepted == old @accepted + loads.measurements
+  claim every first: Int {
+    if (old self).is_open_from(first) { @is_open_from(first) }
+  }
+
   claim identical(self, Timeline { ..old self, open_seconds: @open_seconds, accepted: @accepted })
   claim every second in @open_seconds {
     second.start == loads.start
@@ -151,6 +159,7 @@ pub fn Timeline.close_before(
   claim every series in @all_series { series.end > until }
   claim every second in @open_seconds { second.start >= until }
   claim is_end_of(@open_seconds, old @open_seconds)
+  claim if (old self).is_open_from(until) { @is_open_from(until) }
   claim if are_marked(old @reported, watched, sources) { are_marked(@reported, watched, sources) }
 
   while not @open_seconds.is_empty() and @open_seconds[0].start < until {
@@ -277,6 +286,13 @@ pub spec fn Report.is_right_for(self, accepted: [Measurement], config: Config) -
     and (@window_count == 1 or (@window_count > 1 and covered.size == 0))
     and @end % max(window.step, 1) == 0
     and @end - @start == window.length + (@window_count - 1) * window.step
+}
+
+// Every accepted measurement from `first_open` on is still in an open second.
+pub spec fn Timeline.is_open_from(self, first_open: Int) -> Bool {
+  every each: Measurement {
+    each.second < first_open or times_held(@open_seconds, each) == @accepted.count_of(each)
+  }
 }
 
 // The sources have forgotten nothing that a window which is still open needs.
