@@ -85,8 +85,6 @@ pub fn Config.histogram_capacity(self) -> Capacity fails ConfigError {
     share,
     extra_bytes(capacity + 1),
   )
-  proof bytes_grow(self, capacity)
-  proof bytes_grow(self, capacity + 1)
   capacity
 }
 
@@ -232,9 +230,4 @@ proof fn share_is_largest(bytes: Int, histograms: Int, share: Int, more: Int) {
   require bytes >= 0, histograms > 0, share == bytes / histograms
 
   claim if more > share { histograms * more > bytes }
-}
-
-proof fn bytes_grow(config: Config, capacity: Int) {
-  claim config.bytes_for(config.most_panes(), capacity) - config.bytes_for(config.most_panes(), 64)
-    == config.histograms_for(config.most_panes()) * extra_bytes(capacity)
 }

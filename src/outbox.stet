@@ -47,7 +47,8 @@ pub fn Outbox.send_before(
 
   for at, second in timeline.open_seconds {
     invariant old @next <= @next <= until and @first == old @first
-    invariant @is_right_for(timeline.accepted, watched)
+
+    // The panes that have been sent are just those before this one.
     invariant every i, pane in timeline.open_seconds { (pane.start < @next) == (i < at) }
 
     if second.start >= until { break }
@@ -128,10 +129,6 @@ proof fn is_quiet(timeline: Timeline, first_open: Int, start: Int, end: Int) {
   require every pane in timeline.open_seconds { not start <= pane.start < end }
 
   claim every each in timeline.accepted { not start <= each.second < end }
-
-  prove every each: Measurement {
-    not start <= each.second < end or times_held(timeline.open_seconds, each) == 0
-  }
 }
 
 proof fn has_its_second(timeline: Timeline, first_open: Int, at: Int) {

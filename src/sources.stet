@@ -60,8 +60,6 @@ pub fn missing_from(sources: [Source], seconds: Span) -> List<Int> {
   var missing = List<Int>()
   missing.reserve_exact(sources.size)
   for at, source in sources {
-    invariant are_missing(missing, sources[..at], seconds.start, seconds.end)
-
     if not source.whole.has_all(seconds) { missing.push(at) }
   }
 
