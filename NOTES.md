@@ -2,7 +2,7 @@
 
 ## Open questions about the spec
 - **What if a parcel claims more loads than the receiver could add up?** Forged counts mustn't overflow, so it's refused as damaged if it has more than 2^62 / (sources × seconds in the longest window). That's over 10^12 in one second for 1,000 sources and an hour, but only a million for 1,000 sources and the longest window there can be, 136 years. Wider counts would avoid the limit, and cost every tracker 40% more memory.
-- **What if two trackers use one name, as when a sender restarts?** Taken as one source, whose first parcel for a second wins. If the old tracker had accepted loads timed after the new one began, and their parcel is lost or comes second, a report lacks them and names no source. A sender that waits out `MaxLead` before it restarts avoids that. Parcels could instead say which run they're from.
+- **What if two trackers use one name, as when a sender restarts?** Taken as one source, whose first parcel for a second wins. If one of them has loads for a second that the other sent whole, and their parcel is lost or comes second, a report lacks them and names no source. A restart can only do that if the old tracker had loads timed after the new one began, or the new one has more lateness or an earlier clock. Parcels could instead say which run they're from.
 
 ## Rules that must always hold
 1. The true percentile of the accepted measurements lies within the reported range, however long the loads that timed out would really have taken.
