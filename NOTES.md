@@ -1,8 +1,7 @@
 # Notes
 
 ## Open questions about the spec
-- **What if a parcel claims more loads than the receiver could add up?** Forged counts mustn't overflow, so it's refused as damaged if it has more than 2^62 / (sources × seconds in the longest window). That's over 10^12 in one second for 1,000 sources and an hour, but only a million for 1,000 sources and the longest window there can be, 136 years. Wider counts would avoid the limit, and cost every tracker 40% more memory.
-- **What if two trackers use one name, as when a sender restarts?** Taken as one source, whose first parcel for a second wins. If one of them has loads for a second that the other sent whole, and their parcel is lost or comes second, a report lacks them and names no source. A restart can only do that if the old tracker had loads timed after the new one began, or the new one has more lateness or an earlier clock. Parcels could instead say which run they're from.
+- **What if a source has more runs than the receiver can remember?** There's no end to how many runs can send one open second, and rules 6 and 7 outrank taking them all. So a parcel that doesn't fit in its source's share of the memory is refused for a new reason, "no room", and never as a repeat. README.md says how much room there is. The parcel is then as good as lost, so rule 8's exception covers it. The room could be larger if it came out of the histograms, which would widen some ranges.
 
 ## Rules that must always hold
 1. The true percentile of the accepted measurements lies within the reported range, however long the loads that timed out would really have taken.
@@ -11,10 +10,11 @@
 4. A window with too few measurements for a percentile says so, and one with enough gives a range.
 5. An accepted measurement is counted once in each window that covers its timestamp, and in no other. A refused one is counted nowhere, and the caller is told why.
 6. Memory stays within the limit that I set, however long the stream runs, and no measurement is dropped to keep it there. That goes for senders and receivers too, whatever arrives.
-7. A load in an accepted parcel counts once in each window that covers it, however parcels are repeated or reordered. Rules 1 to 4 hold for the combined loads.
-8. A report that names no missing source holds every load that its sources accepted for that window.
+7. A load in an accepted parcel counts once in each window that covers it, whichever run made it, and however parcels are repeated or reordered. Rules 1 to 4 hold for the combined loads.
+8. A report that names no missing source holds every load that its sources accepted for that window. The one exception is where one run sent a second whole, and another's parcel for it was lost.
 9. A parcel is taken whole or refused whole. A refusal changes nothing, and gives a true reason. No parcel moves the clock, and no bytes close the receiver, even forged ones.
 10. A receiver that's slow or down never holds up a sending collector's loads or reports.
+11. No parcel is refused as a repeat of another run's.
 
 ## Other rules
 - "Too few" means that less than one measurement's worth lies beyond the percentile. So p50 needs 2, p99 (and p1) needs 100, and p99.9 needs 1,000.
@@ -35,7 +35,10 @@
 - A request to the collector has 10 seconds to arrive. When it's told to stop, it waits up to 12 for those in progress, and counts their loads.
 - A sender's parcels start `MaxLateness` before it did. Quiet seconds that close in one call share a parcel, but those that began before the sender don't share with the rest.
 - `Finish` hands over the open seconds up to the last one that has loads, and no further.
-- If several reasons for refusing a parcel are true, it gets the first of: a wrong size or checksum (damaged), unknown source, unknown region, too late, too early, repeat. A tracker with no sources knows no source.
+- If several reasons for refusing a parcel are true, it gets the first of: a wrong size or checksum (damaged), unknown source, unknown region, too late, too early, repeat, no room. A tracker with no sources knows no source.
+- So that forged counts can't overflow, a parcel is refused as damaged if it has more loads than 2^62 / (sources × seconds in the longest window). That's over 10^12 for 1,000 sources and an hour.
+- Several runs could still overflow together. So there's no room for a parcel that would take one second's loads from all parcels past 2^62 / (seconds in the longest window).
+- In Go, a run's start is rounded up to a microsecond, but never into the next second.
 - Settings are refused if they have an empty or repeated source, or both a name and sources. In Go, `Name` and `Send` have to be set together.
-- A sending collector tries a parcel for 30 seconds, and for no more than 5 once it has finished. A refusal is final, and is logged, as is each parcel that's given up on. But one that's too early is tried again, and is only logged if it's given up on. A try lasts up to 10 seconds, and one whose reply was lost is followed by a refusal as a repeat.
+- A sending collector tries a parcel for 30 seconds, and for no more than 5 once it has finished. A refusal is final, and is logged, as is each parcel that's given up on. But one that's too early or finds no room is tried again, and is only logged if it's given up on. A try lasts up to 10 seconds, and one whose reply was lost is followed by a refusal as a repeat.
 - The collector's lateness is 5 seconds, or 40 if it has sources, unless it's told otherwise.
