@@ -39,19 +39,21 @@ pub fn SecondSet.has_all(self, seconds: Span) -> Bool {
   @spans.any(span => span.start <= seconds.start and seconds.end <= span.end)
 }
 
-// Adds some seconds that it doesn't have.
+// Adds some seconds, any of which it may already have.
 pub fn SecondSet.add(edit self, seconds: Span) {
   proved require @first <= seconds.start < seconds.end
-  proved require every second in seconds.start..seconds.end { not is_in(second, @added) }
 
   claim @added == old @added + [seconds] and @first == old @first
 
   var joined = seconds
-  if @spans.first_where(span => span.end == seconds.start) is some(before) {
+  if @spans.first_where(span => span.start <= seconds.start <= span.end) is some(before) {
     joined.start = before.start
   }
 
-  if @spans.first_where(span => span.start == seconds.end) is some(after) { joined.end = after.end }
+  if @spans.first_where(span => span.start <= seconds.end <= span.end) is some(after) {
+    joined.end = after.end
+  }
+
   @spans.retain(span => span.start < joined.start or span.end > joined.end)
   @spans.push(joined)
   @added = proof_only(@added + [seconds])
