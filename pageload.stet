@@ -67,7 +67,7 @@ export fn Tracker.new(config: Config, now: Moment) -> Tracker fails ConfigError 
 
   first_second = now.seconds() - config.max_lateness
   timeline = Timeline.new(config, first_second)
-  outbox = if config.is_sender() { Outbox.new(timeline, first_second) } else { none }
+  outbox = if config.is_sender() { Outbox.new(timeline, now.micros(), first_second) } else { none }
   Tracker {
     started: now,
     now,

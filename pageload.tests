@@ -146,10 +146,14 @@ fn Tracker.final_parcels(take self) -> List<List<u8>> {
   sent
 }
 
+fn opened(bytes: [u8]) -> Parcel {
+  parcels.read(bytes, receiver_of(["a"]), PaneShape { region_count: 2, capacity: 64 })
+}
+
 // Returns each parcel's start and end, whether it's whole, and its number of loads.
 fn contents(sent: [List<u8>]) -> List<(Int, Int, Bool, Int)> {
   sent.map(bytes => {
-    parcel = parcels.read(bytes, receiver_of(["a"]), PaneShape { region_count: 2, capacity: 64 })
+    parcel = opened(bytes)
     count = if parcel.loads is some(pane) { pane.regions.sum(loads => loads.count()) } else { 0 }
     (parcel.label.seconds.start, parcel.label.seconds.end, parcel.label.is_whole, count)
   })
@@ -164,6 +168,14 @@ test "each second goes in a parcel as it closes, and quiet ones share" {
   expect sender.parcels_at(590).is_empty()
   expect contents(sender.parcels_at(86_405)) == [(602, 603, true, 2), (603, 86_400, true, 0)]
   expect sender.final_parcels().is_empty()
+}
+
+test "every parcel says when its sender started, to the microsecond" {
+  var sender = Tracker.new(sender_named("a"), at(600) + 1us)
+  var sent = sender.parcels_at(610)
+  expect sender.record(load_at(605)) == :accepted
+  sent += sender.final_parcels()
+  expect sent.map(bytes => opened(bytes).label.run) == [600_000_001, 600_000_001, 600_000_001]
 }
 
 test "finishing hands over the remaining loads, in seconds that aren't whole" {

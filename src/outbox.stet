@@ -1,7 +1,7 @@
 // Hands a sender's seconds over as parcels, just before its timeline closes them.
 import ./measurements { Measurement }
 import ./panes { Pane, times_held }
-import ./parcels { Label }
+import ./parcels { Label, Run }
 import ./spans { Span }
 import ./timeline { Timeline, Watched }
 
@@ -9,6 +9,7 @@ import ./timeline { Timeline, Watched }
 pub spec data Sent { label: Label, loads: Pane? }
 
 pub type Outbox {
+  pub readonly run: Run,
   // The first second that's in no parcel yet.
   pub readonly next: Int,
   // Every parcel is written here, so it has room for the largest.
@@ -23,12 +24,12 @@ pub type Outbox {
   }
   claim @first <= @next and every parcel in @sent { parcel.label.seconds.end <= @next }
 
-pub fn Outbox.new(timeline: Timeline, first_second: Int) -> Outbox {
+pub fn Outbox.new(timeline: Timeline, run: Run, first_second: Int) -> Outbox {
   claim result.first == first_second and result.next == first_second and result.sent.size == 0
 
   var bytes = List<u8>()
   bytes.reserve_exact(parcels.largest_size(timeline.config, timeline.shape.capacity))
-  Outbox { next: first_second, bytes, first: proof_only(first_second) }
+  Outbox { run, next: first_second, bytes, first: proof_only(first_second) }
 }
 
 // Hands over the seconds before `until`, in order.
@@ -86,6 +87,7 @@ fn Outbox.send_next(
   proved require @next < end
 
   label = Label {
+    run: @run,
     seconds: Span { start: @next, end },
     is_whole: watched.start <= @next and end <= watched.end,
   }

@@ -2,13 +2,14 @@
 //
 // Numbers are big-endian, and take 8 bytes unless it says otherwise. A name is its size and then
 // its bytes. A parcel has:
-// - "PLP1", and the size of the whole parcel
-// - its seconds' start and end, a byte that's 1 if they're whole, and the sender's name
+// - "PLP2", and the size of the whole parcel
+// - its seconds' start and end, a byte that's 1 if they're whole, the sender's name and its run
 // - for each region with loads, its name, a byte for its precision, and its number of buckets
 //   - for each bucket: low, high, finished, timed_out and shortest_cutoff
 // - the CRC-32 of all that, in 4 bytes
 //
 // The size shows any bytes that were cut or added, and the CRC shows any one that was altered.
+// Older senders make parcels that begin with "PLP1", and have no run.
 import crc
 import cursor { Cursor }
 import ./config { Config }
@@ -18,8 +19,14 @@ import ./measurements { Measurement }
 import ./panes { Pane, PaneShape }
 import ./spans { Span }
 
+// Tells apart the trackers that have had one name. It's when one started, in Unix microseconds.
+pub type Run = Int
+
+// All of a source's older parcels count as this run. No clock can be so early.
+const unstated_run = Int.min_value()
+
 // `is_whole` says that the sender was there for all of each second, and waited for its late loads.
-pub data Label { seconds: Span, is_whole: Bool }
+pub data Label { run: Run, seconds: Span, is_whole: Bool }
 
 // A parcel that has been read, in its receiver's terms. One with loads is for a single second.
 pub data Parcel { source: Size, label: Label, loads: Pane? }
@@ -40,9 +47,11 @@ pub spec fn Parcel.measurements(self) -> [Measurement] {
 
 pub type Refusal = damaged | unknown_source | unknown_region | too_late | too_early | repeat
 
-const magic = "PLP1"
+const magic = "PLP2"
+const older_magic = "PLP1"
+const header_bytes = magic.size + 8
 const checksum_bytes = 4
-const frame_bytes = magic.size + 8 + 8 + 8 + 1 + 8 + checksum_bytes
+const frame_bytes = header_bytes + 8 + 8 + 1 + 8 + 8 + checksum_bytes
 const region_bytes = 8 + 1 + 8
 const bucket_bytes = 5 * 8
 
@@ -69,6 +78,7 @@ pub fn write(edit out: List<u8>, config: Config, label: Label, regions: [Histogr
   put_number(edit out, label.seconds.end)
   out.push(if label.is_whole { 1 } else { 0 })
   put_name(edit out, config.name)
+  put_number(edit out, label.run)
   for region, loads in regions {
     if not loads.buckets.is_empty() { put_region(edit out, config.region_names[region], loads) }
   }
@@ -106,8 +116,9 @@ pub fn read(bytes: [u8], config: Config, shape: PaneShape) -> Parcel fails Refus
   whole = read_byte(edit input)
   if seconds.start >= seconds.end or whole > 1 { fail :damaged }
 
-  label = Label { seconds, is_whole: whole == 1 }
   sender = read_name(edit input)
+  run = if bytes.starts_with(older_magic) { unstated_run } else { read_number(edit input) }
+  label = Label { run, seconds, is_whole: whole == 1 }
   source = config.sources.find_where(name => name == sender) else fail :unknown_source
   if input.is_at_end() { return Parcel { source, label, loads: none } }
   if seconds.start != seconds.end - 1 { fail :damaged }
@@ -117,11 +128,12 @@ pub fn read(bytes: [u8], config: Config, shape: PaneShape) -> Parcel fails Refus
 
 // Returns what's between the size and the checksum, if they and the first four bytes are right.
 fn unwrap(bytes: [u8]) -> [u8]? {
-  if bytes.size < frame_bytes or not bytes.starts_with(magic) { return none }
+  if bytes.size < header_bytes + checksum_bytes { return none }
+  if not bytes.starts_with(magic) and not bytes.starts_with(older_magic) { return none }
   checked = bytes[..bytes.size - checksum_bytes]
   if bytes.be64(magic.size) != u64(bytes.size) { return none }
   if bytes.be32(checked.size) != crc.crc32(0, checked) { return none }
-  checked[magic.size + 8..]
+  checked[header_bytes..]
 }
 
 fn read_loads(edit input: Cursor, second: Int, config: Config, shape: PaneShape) -> Pane

@@ -1,3 +1,4 @@
+import codec
 import ./config { Window }
 import ./samples { names, scattered_loads }
 
@@ -13,7 +14,7 @@ const sender = Config {
 }
 
 const small = PaneShape { region_count: 2, capacity: 64 }
-const fifth_second = Label { seconds: Span { start: 5, end: 6 }, is_whole: true }
+const fifth_second = Label { run: 1, seconds: Span { start: 5, end: 6 }, is_whole: true }
 
 fn received(bytes: [u8], sources: [Str] = ["a", "b"]) -> Parcel {
   (regions, known) = (names(["us", "eu"]), names(sources))
@@ -36,9 +37,17 @@ fn one_load_in(region: Int) -> List<u8> {
   written(fifth_second, pane.regions)
 }
 
+// Returns what `one_load_in(0)` did before parcels had runs.
+fn older_parcel() -> List<u8> {
+  hex = "504c503100000000000000650000000000000005000000000000000601000000000000000162"
+    + "0000000000000002657507000000000000000100000000000003e800000000000003e8000000"
+    + "0000000000000000000000000100000000000003e8d8692f7f"
+  codec.from_hex(hex) else panic("it's all hex")
+}
+
 // Gives the bytes a right size and checksum, as a forger would.
 fn resealed(bytes: [u8]) -> List<u8> {
-  var out = concat([magic.bytes, u64(bytes.size).be_bytes(), bytes[12..bytes.size - 4]])
+  var out = concat([bytes[..4], u64(bytes.size).be_bytes(), bytes[12..bytes.size - 4]])
   out.put_be32(crc.crc32(0, out))
   out
 }
@@ -77,17 +86,28 @@ test "loads arrive in the region of the same name, as if they'd been recorded th
   }
 }
 
-test "a quiet parcel says which seconds it's for" (start: i32, length: u32, is_whole: Bool) {
-  label = Label { seconds: Span { start, end: Int(start) + 1 + length }, is_whole }
+test "a quiet parcel says which run and seconds it's for" (
+  run: Run,
+  start: i32,
+  length: u32,
+  is_whole: Bool,
+) {
+  label = Label { run, seconds: Span { start, end: Int(start) + 1 + length }, is_whole }
   parcel = received(written(label, []))
   expect parcel.label == label and parcel.loads is none
+}
+
+test "an older parcel is read as from a run that no tracker could be" {
+  parcel = received(older_parcel())
+  expect parcel.source == 1 and parcel.label == Label { ..fifth_second, run: unstated_run }
+  expect parcel.loads is some(pane) and pane.regions.map(loads => loads.timeouts()) == [0, 1]
 }
 
 expect received(one_load_in(2)) fails :unknown_region
 expect received(one_load_in(0), ["a", "bb"]) fails :unknown_source
 
 test "a parcel that's cut short, added to or altered in a byte is damaged" {
-  good = one_load_in(0)
+  good = each(one_load_in(0), older_parcel())
   expect received(concat([good, [0]])) fails :damaged
   for at in 0..good.size {
     expect received(good[..at]) fails :damaged
@@ -101,7 +121,7 @@ test "a parcel that's cut short, added to or altered in a byte is damaged" {
 
 test "a forged parcel that no sender could have made is damaged" {
   (start, end, name, bucket_count, low, high, finished, timed_out, cutoff) =
-    (12, 20, 29, 49, 57, 65, 73, 81, 89)
+    (12, 20, 29, 57, 65, 73, 81, 89, 97)
   (at, number) = each(
     (start, 6),
     (start, Int.min_value()),
@@ -124,14 +144,14 @@ test "a forged parcel that no sender could have made is damaged" {
 }
 
 test "a parcel can't have so many loads that a window of them would overflow" {
-  (finished, most) = (73, (1 << 62) / (8 * 2))
+  (finished, most) = (81, (1 << 62) / (8 * 2))
   expect received(with_number(one_load_in(0), finished, most - 1)).loads is some(pane)
     and pane.regions[1].count() == most
   expect received(with_number(one_load_in(0), finished, most)) fails :damaged
 }
 
 test "no forged byte makes the reader panic" {
-  good = one_load_in(0)
+  good = each(one_load_in(0), older_parcel())
   for at in 12..good.size - 4 {
     _ = received(resealed(good[..at + 4])) catch _ {}
     for byte in 0..256 {
