@@ -131,7 +131,7 @@ fn Tracker.take_parcel(edit self, parcel: Parcel) fails Refusal {
 
   spec is_late = old @now.seconds() - parcel.label.seconds.start > old @timeline.config.max_lateness
   spec is_early = parcel.label.seconds.end - 1 - old @now.seconds() > old @timeline.config.max_lead
-  spec is_repeat = (old @sources)[parcel.source].has_sent_any(parcel.label.seconds)
+  spec is_repeat = parcel.label.repeats_any((old @sources)[parcel.source].labels)
 
   claim fails == (is_late or is_early or is_repeat)
   claim if fails {
@@ -154,7 +154,7 @@ fn Tracker.take_parcel(edit self, parcel: Parcel) fails Refusal {
   seconds = parcel.label.seconds
   if seconds.start < @first_open_second(@now) { fail :too_late }
   if seconds.end - 1 > @now.seconds() + @timeline.config.max_lead { fail :too_early }
-  if @sources[parcel.source].is_repeat(seconds) { fail :repeat }
+  if @sources[parcel.source].is_repeat(parcel.label) { fail :repeat }
 
   @sources[parcel.source].accept(parcel.label)
   if parcel.loads is some(second) { @timeline.record_second(second) }

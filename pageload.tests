@@ -223,12 +223,21 @@ test "a parcel is too late or too early if a load in any of its seconds would be
   expect late.receive(quiet) fails :too_late
 }
 
-test "a parcel that shares a second with an earlier one is a repeat, whatever it holds" {
+test "a parcel that shares a second with an earlier one of its run is a repeat, whatever it holds" {
   var receiver = Tracker.new(receiver_of(["a"]), at(610))
-  var restarted = Tracker.new(sender_named("a"), at(606))
-  receiver.receive(restarted.parcels_at(609)[0])
+  var twin = Tracker.new(sender_named("a"), at(600))
+  _ = twin.parcels_at(606)
+  receiver.receive(twin.parcels_at(609)[0])
   expect receiver.receive(minute_from("a")[each(1, 2)]) fails :repeat
   expect receiver.final_reports().all(report => report.breakdown.overall.count == 0)
+}
+
+test "a parcel that shares a second with another run's is taken" {
+  var receiver = Tracker.new(receiver_of(["a"]), at(610))
+  var restarted = Tracker.new(sender_named("a"), at(606))
+  expect restarted.record(load_at(602)) == :accepted
+  for parcel in restarted.parcels_at(609) + minute_from("a")[..3] { receiver.receive(parcel) }
+  expect receiver.final_reports().sum(report => report.breakdown.overall.count) == 2
 }
 
 test "a tracker with no sources takes no parcel" {

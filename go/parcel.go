@@ -13,7 +13,7 @@ import (
 var (
 	ErrDamaged       = errors.New("pageload: the parcel is damaged")
 	ErrUnknownSource = errors.New("pageload: unknown source")
-	ErrRepeat        = errors.New("pageload: a parcel from this source was already taken for one of its seconds")
+	ErrRepeat        = errors.New("pageload: a parcel from this run of its source was already taken for one of its seconds")
 )
 
 var parcelReasons = [...]error{

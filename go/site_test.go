@@ -30,6 +30,11 @@ type sourceSecond struct {
 	second int64
 }
 
+type runSecond struct {
+	sourceSecond
+	started int64 // In microseconds.
+}
+
 func secondsOf(parcel []byte) (start, end int64) {
 	return int64(binary.BigEndian.Uint64(parcel[12:])), int64(binary.BigEndian.Uint64(parcel[20:]))
 }
@@ -135,10 +140,9 @@ func startPosting(t *testing.T, random *rand.Rand, name string, now time.Time, p
 }
 
 func (s *stream) receive(parcel posted) {
-	source, isRepeat := parcel.from.config.Name, false
+	source, started, isRepeat := parcel.from.config.Name, parcel.from.started.UnixMicro(), false
 	for second := parcel.start; second < parcel.end; second++ {
-		_, wasTaken := s.heardInFull[sourceSecond{source, second}]
-		isRepeat = isRepeat || wasTaken
+		isRepeat = isRepeat || s.taken[runSecond{sourceSecond{source, second}, started}]
 	}
 
 	var want error
@@ -163,7 +167,10 @@ func (s *stream) receive(parcel posted) {
 	}
 
 	for second := parcel.start; second < parcel.end; second++ {
-		s.heardInFull[sourceSecond{source, second}] = !time.Unix(second, 0).Before(parcel.from.started) && second < parcel.closedTo
+		s.taken[runSecond{sourceSecond{source, second}, started}] = true
+		if !time.Unix(second, 0).Before(parcel.from.started) && second < parcel.closedTo {
+			s.heardInFull[sourceSecond{source, second}] = true
+		}
 	}
 	s.accepted = append(s.accepted, parcel.loads...)
 	times := map[string][]time.Duration{}
@@ -195,7 +202,7 @@ func (s *stream) missingFrom(report Report) (missing []string) {
 }
 
 // Each sender's goroutines record and move its clock, and offer each of its parcels twice at once, while
-// the receiver's clock moves too.
+// the receiver's clock moves too. Two of the senders are runs of one source.
 func TestNoParcelIsLostOrCountedTwiceAcrossGoroutines(t *testing.T) {
 	config := receiverConfig()
 	config.MaxLateness, config.MaxLead, config.MemoryLimit = time.Hour, time.Hour, math.MaxInt64
@@ -212,7 +219,7 @@ func TestNoParcelIsLostOrCountedTwiceAcrossGoroutines(t *testing.T) {
 
 	var workers, offers sync.WaitGroup
 	var senders []*Tracker
-	for _, name := range config.Sources {
+	for i, name := range []string{"a", "b", "a"} {
 		config := senderConfig(name)
 		config.Send = func(parcel []byte) {
 			for range 2 {
@@ -223,7 +230,10 @@ func TestNoParcelIsLostOrCountedTwiceAcrossGoroutines(t *testing.T) {
 				})
 			}
 		}
-		sender := startAtNoon(t, config)
+		sender, err := New(config, noon.Add(time.Duration(i)*time.Microsecond))
+		if err != nil {
+			t.Fatal(err)
+		}
 		senders = append(senders, sender)
 		var ticks atomic.Int64
 		for range 4 {

@@ -51,7 +51,8 @@ type stream struct {
 	seen         map[string]bool // The kinds of answer that have been checked.
 	isFinished   bool
 
-	heardInFull map[sourceSecond]bool         // It has an entry for each second of each parcel that it took.
+	taken       map[runSecond]bool            // It has each second of each parcel that it took.
+	heardInFull map[sourceSecond]bool         // It has those that any run sent whole.
 	sentInParts map[Measurement]time.Duration // How finely each of their loads' doublings had been cut.
 }
 
@@ -92,7 +93,7 @@ func startStream(t *testing.T, random *rand.Rand, seen map[string]bool) *stream 
 // startStreamAt sets the smallest memory limit that's allowed, unless it has plenty.
 func startStreamAt(t *testing.T, config Config, hasPlenty bool, now time.Time, seen map[string]bool) *stream {
 	s := &stream{T: t, config: config, started: now, now: now, reportedTo: map[Window]int64{}, seen: seen}
-	s.heardInFull, s.sentInParts = map[sourceSecond]bool{}, map[Measurement]time.Duration{}
+	s.taken, s.heardInFull, s.sentInParts = map[runSecond]bool{}, map[sourceSecond]bool{}, map[Measurement]time.Duration{}
 	s.config.MemoryLimit, s.buckets = smallestLimit(t, s.config), 64
 	if hasPlenty {
 		s.config.MemoryLimit, s.buckets = math.MaxInt64, math.MaxInt

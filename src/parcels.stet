@@ -28,6 +28,19 @@ const unstated_run = Int.min_value()
 // `is_whole` says that the sender was there for all of each second, and waited for its late loads.
 pub data Label { run: Run, seconds: Span, is_whole: Bool }
 
+pub spec fn Label.covers(self, run: Run, second: Int) -> Bool {
+  @run == run and @seconds.has(second)
+}
+
+pub spec fn was_sent(run: Run, second: Int, labels: [Label]) -> Bool {
+  any label in labels { label.covers(run, second) }
+}
+
+// One of the others is from the same run, and shares a second with it.
+pub spec fn Label.repeats_any(self, others: [Label]) -> Bool {
+  any second in @seconds.start..@seconds.end { was_sent(@run, second, others) }
+}
+
 // A parcel that has been read, in its receiver's terms. One with loads is for a single second.
 pub data Parcel { source: Size, label: Label, loads: Pane? }
 

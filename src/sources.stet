@@ -1,41 +1,44 @@
 // What a receiver has had from each of its sources.
-import ./parcels { Label }
+import ./ledger { Ledger }
+import ./parcels { Label, Run }
 import ./spans { SecondSet, Span, is_in }
 
 pub type Source {
-  // The seconds of its accepted parcels, and those of them that were whole.
-  pub readonly taken: SecondSet,
+  // The seconds of its accepted parcels, by run, and those that any run sent whole.
+  pub readonly taken: Ledger,
   pub readonly whole: SecondSet,
   // The label of every parcel that was ever accepted from it.
   pub readonly labels: ProofOnly<List<Label>> = proof_only([]),
 }
-  // No second is taken twice.
-  claim every second: Int { @labels.count(label => label.seconds.has(second)) <= 1 }
-  claim every second: Int { is_in(second, @taken.added) == @has_sent(second) }
+  // No second is taken twice from one run.
+  claim every run: Run {
+    every second: Int { @labels.count(label => label.covers(run, second)) <= 1 }
+  }
+  claim @taken.added == @labels
   claim every second: Int { is_in(second, @whole.added) == @has_sent_whole(second) }
   claim @taken.first == @whole.first
 
 pub fn Source.new(first_open: Int) -> Source {
   claim result.labels.size == 0 and result.first_open() == first_open
 
-  Source { taken: SecondSet.new(first_open), whole: SecondSet.new(first_open) }
+  Source { taken: Ledger.new(first_open), whole: SecondSet.new(first_open) }
 }
 
-pub fn Source.is_repeat(self, seconds: Span) -> Bool {
-  proved require @first_open() <= seconds.start < seconds.end
+pub fn Source.is_repeat(self, label: Label) -> Bool {
+  proved require @first_open() <= label.seconds.start < label.seconds.end
 
-  claim result == @has_sent_any(seconds)
+  claim result == label.repeats_any(@labels)
 
-  @taken.has_any(seconds)
+  @taken.has_any(label)
 }
 
 pub fn Source.accept(edit self, label: Label) {
   proved require @first_open() <= label.seconds.start < label.seconds.end
-  proved require not @has_sent_any(label.seconds)
+  proved require not label.repeats_any(@labels)
 
   claim @labels == old @labels + [label] and @first_open() == (old self).first_open()
 
-  @taken.add(label.seconds)
+  @taken.add(label)
   if label.is_whole { @whole.add(label.seconds) }
   @labels = proof_only(@labels + [label])
 }
@@ -69,14 +72,6 @@ pub fn missing_from(sources: [Source], seconds: Span) -> List<Int> {
 // The claims are written in terms of these definitions, which go by the parcels' labels.
 
 pub spec fn Source.first_open(self) -> Int { @taken.first }
-
-pub spec fn Source.has_sent_any(self, seconds: Span) -> Bool {
-  any second in seconds.start..seconds.end { @has_sent(second) }
-}
-
-spec fn Source.has_sent(self, second: Int) -> Bool {
-  any label in @labels { label.seconds.has(second) }
-}
 
 spec fn Source.has_sent_whole(self, second: Int) -> Bool {
   any label in @labels { label.is_whole and label.seconds.has(second) }
