@@ -68,13 +68,13 @@ export fn Tracker.new(config: Config, now: Moment) -> Tracker fails ConfigError 
   first_second = now.seconds() - config.max_lateness
   timeline = Timeline.new(config, first_second)
   outbox = if config.is_sender() { Outbox.new(timeline, now.micros(), first_second) } else { none }
-  Tracker {
-    started: now,
-    now,
-    timeline,
-    outbox,
-    sources: config.sources.map(_ => Source.new(first_second)),
-  }
+  Tracker { started: now, now, timeline, outbox, sources: new_sources(timeline, first_second) }
+}
+
+fn new_sources(timeline: Timeline, first_second: Int) -> List<Source> {
+  if timeline.config.sources.is_empty() { return [] }
+  capacity = timeline.config.ledger_capacity(timeline.shape.capacity)
+  timeline.config.sources.map(_ => Source.new(capacity, first_second))
 }
 
 export fn describe(error: ConfigError) -> Text { "{error}" }
@@ -155,6 +155,7 @@ fn Tracker.take_parcel(edit self, parcel: Parcel) fails Refusal {
   if seconds.start < @first_open_second(@now) { fail :too_late }
   if seconds.end - 1 > @now.seconds() + @timeline.config.max_lead { fail :too_early }
   if @sources[parcel.source].is_repeat(parcel.label) { fail :repeat }
+  if not @sources[parcel.source].taken.has_room_for(parcel.label) { fail :no_room }
 
   @sources[parcel.source].accept(parcel.label)
   if parcel.loads is some(second) { @timeline.record_second(second) }

@@ -26,14 +26,18 @@ func appendName(bytes []byte, name string) []byte {
 	return append(appendNumbers(bytes, int64(len(name))), name...)
 }
 
-// forge makes a parcel for one whole second, in the format that src/parcels.stet describes.
 func forge(source string, at time.Time, regions ...[]byte) []byte {
+	return forgeRun(source, 0, at, regions...)
+}
+
+// forgeRun makes a parcel for one whole second, in the format that src/parcels.stet describes.
+func forgeRun(source string, run int, at time.Time, regions ...[]byte) []byte {
 	label := append(appendNumbers(nil, at.Unix(), at.Unix()+1), 1)
-	return seal(slices.Concat(appendName(label, source), slices.Concat(regions...)))
+	return seal(slices.Concat(appendNumbers(appendName(label, source), int64(run)), slices.Concat(regions...)))
 }
 
 func seal(contents []byte) []byte {
-	parcel := append(appendNumbers([]byte("PLP1"), int64(len(contents)+16)), contents...)
+	parcel := append(appendNumbers([]byte("PLP2"), int64(len(contents)+16)), contents...)
 	return binary.BigEndian.AppendUint32(parcel, crc32.ChecksumIEEE(parcel))
 }
 
@@ -121,7 +125,19 @@ func grown(t *testing.T, check func(*testing.T, Config)) {
 	}
 }
 
-// Every other second comes first, which leaves the most gaps to keep track of.
+// fillWithRuns offers one second from new runs until there's no room, and returns how many were taken.
+func (s *site) fillWithRuns(source string, at time.Time, regions ...[]byte) int {
+	s.Helper()
+	for taken := 0; ; taken++ {
+		if err := s.receiver.Receive(forgeRun(source, 1+taken, at, regions...)); err == ErrNoRoom {
+			return taken
+		} else if err != nil {
+			s.Fatal(err)
+		}
+	}
+}
+
+// Every other second comes first, which leaves the most gaps to keep track of. Runs fill what's left.
 func TestAReceiverStaysWithinTheLimitAsEachSettingGrows(t *testing.T) {
 	grown(t, func(t *testing.T, config Config) {
 		s := &site{T: t, receiver: startCapped(t, config)}
@@ -135,6 +151,9 @@ func TestAReceiverStaysWithinTheLimitAsEachSettingGrows(t *testing.T) {
 			}
 		}
 		s.offer(nil, forge(config.Sources[0], noon, forgeRegion(config.Regions[0], 20_000, 1)))
+		for _, source := range config.Sources {
+			s.fillWithRuns(source, noon)
+		}
 		advance(t, s.receiver, noonPlus(1))
 		if err := finishWithinLimit(s.receiver); err != nil {
 			t.Error(err)
@@ -167,4 +186,72 @@ func TestAReceiverForgetsTheGapsInClosedSeconds(t *testing.T) {
 		advance(t, s.receiver, noonPlus(second))
 		s.offer(nil, forge("a", noonPlus(second)))
 	}
+}
+
+// Runs use the memory that histograms can't, so this has every histogram exist, and combine its buckets.
+func TestRunsAndHistogramsFitTheLimitTogether(t *testing.T) {
+	for _, limit := range []int64{40 << 10, 300 << 10, 1 << 20, 3 << 20} {
+		config := Config{Regions: []string{"eu"}, Windows: []Window{{2 * time.Second, 2 * time.Second}}, Sources: []string{"a"}, MemoryLimit: limit}
+		s := &site{T: t, receiver: startAtNoon(t, config)}
+		setSize(&s.receiver.state.heap.limit, limit)
+		for second := range 4 {
+			at := noonPlus(second)
+			advance(t, s.receiver, at)
+			s.offer(nil, forge("a", at, forgeRegion("eu", 7000, 1)))
+			if second%2 == 1 {
+				s.fillWithRuns("a", at, forgeRegion("eu", 1, 1))
+				s.offer(ErrNoRoom, forgeRun("a", -1, at, forgeRegion("eu", 7000, 1)))
+			}
+		}
+		if err := finishWithinLimit(s.receiver); err != nil {
+			t.Errorf("in %d bytes: %v", limit, err)
+		}
+	}
+}
+
+func TestASourceWithTooManyRunsOnlyLosesThoseThatDoNotFit(t *testing.T) {
+	s := &site{T: t, receiver: startCapped(t, receiverConfig())}
+	load := forgeRegion("eu", 1, 1)
+	taken := s.fillWithRuns("a", noon, load)
+	for run := 1; run <= taken; run++ {
+		s.offer(ErrRepeat, forgeRun("a", run, noon, load))
+	}
+	s.offer(nil, forgeRun("a", 1, noonPlus(1), load), forge("b", noon, load))
+
+	waiting := forge("a", noonPlus(1), load)
+	advance(t, s.receiver, noonPlus(20))
+	s.offer(ErrNoRoom, waiting)
+	advance(t, s.receiver, noonPlus(21))
+	s.offer(nil, waiting)
+	if count := s.report("a", "b").Overall.Count; taken != 60 || count != 63 {
+		t.Errorf("got %d loads, after %d runs", count, taken)
+	}
+}
+
+func TestASenderMayRestartEverySecondInTheSmallestLimit(t *testing.T) {
+	r := restart{&site{T: t, receiver: startCapped(t, restartConfig())}}
+	var reported int64
+	for second := range 1031 {
+		for _, report := range advance(t, r.receiver, noonPlus(second)) {
+			reported += report.Overall.Count
+		}
+		if second < 1000 {
+			run := r.startRun(noonPlus(second))
+			r.record(run, 1, time.Second, second+10)
+			r.offer(nil, r.finish(run)...)
+		}
+	}
+	if reported != 1000 {
+		t.Errorf("%d loads were reported", reported)
+	}
+}
+
+func TestPlentyOfMemoryHasRoomForPlentyOfRuns(t *testing.T) {
+	r := startRestart(t)
+	for _, want := range []error{nil, ErrRepeat} {
+		for _, run := range rand.New(rand.NewPCG(9, 9)).Perm(20_000) {
+			r.offer(want, forgeRun("a", run, noon, forgeRegion("eu", 1, 1)))
+		}
+	}
+	r.expectReports("20000 0 [p50 128ns to 128ns p99 128ns to 128ns] partial true, missing [a]", notHeardFrom)
 }

@@ -14,6 +14,7 @@ var (
 	ErrDamaged       = errors.New("pageload: the parcel is damaged")
 	ErrUnknownSource = errors.New("pageload: unknown source")
 	ErrRepeat        = errors.New("pageload: a parcel from this run of its source was already taken for one of its seconds")
+	ErrNoRoom        = errors.New("pageload: there's no room for more of this source's runs")
 )
 
 var parcelReasons = [...]error{
@@ -23,6 +24,7 @@ var parcelReasons = [...]error{
 	C.pageload_Refusal_too_late:       ErrTooLate,
 	C.pageload_Refusal_too_early:      ErrTooEarly,
 	C.pageload_Refusal_repeat:         ErrRepeat,
+	C.pageload_Refusal_no_room:        ErrNoRoom,
 }
 
 // Receive takes the whole of a parcel from one of the Config's Sources, or changes nothing and returns

@@ -88,6 +88,16 @@ pub fn Config.histogram_capacity(self) -> Capacity fails ConfigError {
   capacity
 }
 
+// Returns how many stretches each source's ledger may have, given the histograms' capacity. A
+// source's own charge covers one for each open second and a few more, and it gets an equal share of
+// what's spare. That includes a histogram, since no report is made while a parcel is being read.
+pub fn Config.ledger_capacity(self, capacity: Capacity) -> Int {
+  require not @sources.is_empty()
+
+  spare = @memory_limit - Int(@peak_bytes(capacity)) + capacity * bucket_bytes
+  Int(@open_seconds()) + stretches_in_overhead + spare / @sources.size / stretch_bytes
+}
+
 pub fn Config.is_sender(self) -> Bool { not @name.is_empty() }
 
 fn Config.uses_parcels(self) -> Bool { @is_sender() or not @sources.is_empty() }
@@ -125,6 +135,10 @@ const tracker_overhead = 4096
 const name_overhead = 64
 const source_overhead = 512
 const source_bytes_per_second = 64
+
+// This is twice a stretch's size, to cover the blocks that a ledger has outgrown.
+const stretch_bytes = 48
+const stretches_in_overhead = 3
 
 // malloc rounds a block of 128 KB or more up to whole pages.
 const most_unpaged_buckets = 3200

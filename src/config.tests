@@ -60,3 +60,10 @@ test "a sender and a receiver have room for a parcel, which leaves less for thei
   expect config.most_histograms() == newsroom.most_histograms() + 4
   expect 64 < config.histogram_capacity() < newsroom.histogram_capacity()
 }
+
+test "sources share the memory that histograms can't use, for their runs" {
+  config = linked("", ["a", "b"])
+  (capacity, left_over, shared) = each((64, 0, 26), (64, 960, 36), (7296, 96_000, 4040))
+  limited = Config { ..config, memory_limit: Int(config.peak_bytes(capacity)) + left_over }
+  expect limited.ledger_capacity(limited.histogram_capacity()) == 8 + 3 + shared
+}

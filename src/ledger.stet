@@ -6,6 +6,8 @@ pub data Stretch { run: Run, start: Int, end: Int }
 
 // A run has one stretch, and one more for each gap in what has arrived from it.
 pub type Ledger {
+  // The most stretches that it may have.
+  pub readonly capacity: Int,
   // In order of run, and then of time.
   pub readonly stretches: List<Stretch> = [],
   // Every label that was ever added, and the first second that one still can have.
@@ -13,7 +15,9 @@ pub type Ledger {
   pub readonly first: ProofOnly<Int>,
 }
 
-pub fn Ledger.new(first: Int) -> Ledger { Ledger { first: proof_only(first) } }
+pub fn Ledger.new(capacity: Int, first: Int) -> Ledger {
+  Ledger { capacity, first: proof_only(first) }
+}
 
 // Whether any of the label's seconds was taken from its run.
 pub fn Ledger.has_any(self, label: Label) -> Bool {
@@ -22,12 +26,21 @@ pub fn Ledger.has_any(self, label: Label) -> Bool {
     and next.start < label.seconds.end
 }
 
+// Seconds that join a stretch need no room.
+pub fn Ledger.has_room_for(self, label: Label) -> Bool {
+  if @stretches.size < @capacity { return true }
+  at = @place_of(label)
+  @joins_previous(at, label) or @joins_next(at, label)
+}
+
 // Adds some seconds that it doesn't have from their run.
 pub fn Ledger.add(edit self, label: Label) {
   (at, seconds) = (@place_of(label), label.seconds)
   match (@joins_previous(at, label), @joins_next(at, label)) {
-    (false, false) =>
+    (false, false) => {
+      @stretches.reserve_exact(size_to_reserve(@stretches.size + 1, @capacity) - @stretches.size)
       @stretches.insert(at, Stretch { run: label.run, start: seconds.start, end: seconds.end })
+    }
     (true, false) => @stretches[at - 1].end = seconds.end
     (false, true) => @stretches[at].start = seconds.start
     (true, true) => {
@@ -60,4 +73,12 @@ fn Ledger.joins_previous(self, at: Size, label: Label) -> Bool {
 
 fn Ledger.joins_next(self, at: Size, label: Label) -> Bool {
   @stretches.get(at) is some(next) and next.run == label.run and next.start == label.seconds.end
+}
+
+// A list that doubled by itself would overshoot the memory limit. These sizes double too, but end
+// at the capacity, so together they're less than twice that.
+fn size_to_reserve(needed: Int, capacity: Int) -> Int {
+  var size = capacity
+  while size / 2 >= max(needed, 4) { size /= 2 }
+  size
 }

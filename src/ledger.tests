@@ -10,7 +10,7 @@ fn label(run: Run, start: Int, end: Int) -> Label {
 test "a ledger agrees with a set of each run's seconds, in as few stretches as can be" (
   offers: List<(Few, Second, Few)>,
 ) {
-  var ledger = Ledger.new(0), taken = Set<(Run, Int)>()
+  var ledger = Ledger.new(99, 0), taken = Set<(Run, Int)>()
   for (run, start, more) in offers {
     (offer, seconds) =
       (label(run, start, start + 1 + more), List.filled_by(1 + more, i => start + i))
@@ -25,10 +25,21 @@ test "a ledger agrees with a set of each run's seconds, in as few stretches as c
 }
 
 test "a run is forgotten once its last second has closed" {
-  var ledger = Ledger.new(0)
+  var ledger = Ledger.new(99, 0)
   for each in [label(2, 0, 5), label(1, 3, 6)] { ledger.add(each) }
   ledger.forget_before(4)
   expect ledger.has_any(label(2, 4, 5))
   ledger.forget_before(5)
   expect ledger.stretches == [Stretch { run: 1, start: 3, end: 6 }]
+}
+
+test "a full ledger only has room for seconds that join a stretch of their run" {
+  var ledger = Ledger.new(2, 0)
+  for each in [label(1, 3, 5), label(2, 6, 8)] {
+    expect ledger.has_room_for(each)
+    ledger.add(each)
+  }
+
+  expect ledger.has_room_for(each(label(1, 5, 9), label(2, 0, 6)))
+  expect not ledger.has_room_for(each(label(1, 6, 7), label(2, 0, 3), label(3, 8, 9)))
 }

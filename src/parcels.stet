@@ -58,7 +58,14 @@ pub spec fn Parcel.measurements(self) -> [Measurement] {
   if @loads is some(pane) { pane.measurements } else { [] }
 }
 
-pub type Refusal = damaged | unknown_source | unknown_region | too_late | too_early | repeat
+pub type Refusal =
+  | damaged
+  | unknown_source
+  | unknown_region
+  | too_late
+  | too_early
+  | repeat
+  | no_room
 
 const magic = "PLP2"
 const older_magic = "PLP1"

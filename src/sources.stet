@@ -18,10 +18,10 @@ pub type Source {
   claim every second: Int { is_in(second, @whole.added) == @has_sent_whole(second) }
   claim @taken.first == @whole.first
 
-pub fn Source.new(first_open: Int) -> Source {
+pub fn Source.new(ledger_capacity: Int, first_open: Int) -> Source {
   claim result.labels.size == 0 and result.first_open() == first_open
 
-  Source { taken: Ledger.new(first_open), whole: SecondSet.new(first_open) }
+  Source { taken: Ledger.new(ledger_capacity, first_open), whole: SecondSet.new(first_open) }
 }
 
 pub fn Source.is_repeat(self, label: Label) -> Bool {
