@@ -4,6 +4,7 @@ import ./src/config { Config, ConfigError }
 import ./src/grid
 import ./src/measurements { Measurement }
 import ./src/outbox { Outbox }
+import ./src/panes { Pane }
 import ./src/parcels { Parcel, Refusal }
 import ./src/sources { Source, are_missing }
 import ./src/timeline { Report, Timeline, Watched, times_reported }
@@ -156,9 +157,15 @@ fn Tracker.take_parcel(edit self, parcel: Parcel) fails Refusal {
   if seconds.end - 1 > @now.seconds() + @timeline.config.max_lead { fail :too_early }
   if @sources[parcel.source].is_repeat(parcel.label) { fail :repeat }
   if not @sources[parcel.source].taken.has_room_for(parcel.label) { fail :no_room }
+  if parcel.loads is some(second) and not @can_add_up(second) { fail :no_room }
 
   @sources[parcel.source].accept(parcel.label)
   if parcel.loads is some(second) { @timeline.record_second(second) }
+}
+
+fn Tracker.can_add_up(self, second: Pane) -> Bool {
+  second.received
+    <= parcels.most_loads_in_a_second(@timeline.config) - @timeline.received_in(second.start)
 }
 
 // Moves the clock, and reports each window that can't get any more measurements. Reports are handed

@@ -81,6 +81,26 @@ func TestForgedCountsCannotOverflowAWindow(t *testing.T) {
 	}
 }
 
+func TestForgedRunsCannotOverflowAWindowTogether(t *testing.T) {
+	config := receiverConfig()
+	config.Windows, config.MaxLead = []Window{{16 * time.Second, 16 * time.Second}}, time.Minute
+	s := &site{T: t, receiver: startCapped(t, config)}
+	const most = 1 << 62 / (16 * 2)
+	for second := range 16 {
+		at := noonPlus(second)
+		recordAll(t, s.receiver, 1, Measurement{Region: "eu", At: at})
+		s.offer(nil, forgeRun("a", 1, at, forgeRegion("eu", 1, most)), forgeRun("a", 2, at, forgeRegion("us", 1, most-1)))
+		s.offer(ErrNoRoom, forgeRun("a", 3, at, forgeRegion("eu", 1, most)), forgeRun("b", 3, at, forgeRegion("eu", 2, 1)))
+		s.offer(nil, forgeRun("a", 3, at, forgeRegion("eu", 1, 1)), forgeRun("b", 3, at))
+		s.offer(ErrRepeat, forgeRun("a", 3, at, forgeRegion("eu", 1, 1)))
+	}
+
+	reports := advance(t, s.receiver, noonPlus(36))
+	if count := reports[len(reports)-1].Overall.Count; count != 1<<62+16 {
+		t.Errorf("the window had %d loads", count)
+	}
+}
+
 func TestForgedBytesNeverCloseTheReceiver(t *testing.T) {
 	receiver := startCapped(t, receiverConfig())
 	random := rand.New(rand.NewPCG(8, 8))

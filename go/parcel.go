@@ -14,7 +14,7 @@ var (
 	ErrDamaged       = errors.New("pageload: the parcel is damaged")
 	ErrUnknownSource = errors.New("pageload: unknown source")
 	ErrRepeat        = errors.New("pageload: a parcel from this run of its source was already taken for one of its seconds")
-	ErrNoRoom        = errors.New("pageload: there's no room for more of this source's runs")
+	ErrNoRoom        = errors.New("pageload: there's no room for more of this source's runs, or this second's loads")
 )
 
 var parcelReasons = [...]error{

@@ -1,12 +1,14 @@
 // A pane holds each region's loads for one stretch of time: a second, or one step of a window.
 import ./grid { Precision }
-import ./histogram { Bucket, Capacity, Histogram, Load, fits_cell, stand_ins }
+import ./histogram { Bucket, Capacity, Count, Histogram, Load, fits_cell, stand_ins }
 import ./measurements { Measurement, in_region, loads_of, measured }
 
 // Regions are numbered from 0.
 pub type Pane {
   pub readonly start: Int,
   pub readonly regions: List<Histogram>,
+  // How many of its loads came in parcels.
+  pub readonly received: Count = 0,
   // Every measurement that was recorded or merged in.
   pub readonly measurements: ProofOnly<List<Measurement>> = proof_only([]),
 }
@@ -54,6 +56,7 @@ pub fn Pane.record_bucket(edit self, region: Size, bucket: Bucket, precision: Pr
   }
 
   @regions[region].record_bucket(bucket, precision)
+  @received += bucket.finished + bucket.timed_out
   @measurements = proof_only(@measurements + added)
 }
 
@@ -66,6 +69,7 @@ pub fn Pane.merge(edit self, other: Pane) {
   }
 
   for region, loads in other.regions { @regions[region].merge(loads) }
+  @received += other.received
   @measurements = proof_only(@measurements + other.measurements)
 }
 

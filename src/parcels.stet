@@ -160,7 +160,7 @@ fn read_loads(edit input: Cursor, second: Int, config: Config, shape: PaneShape)
     fails Refusal {
   claim if succeeds { result.start == second and result.lasts(1) }
 
-  var pane = Pane.new(second, shape), allowed = most_loads(config)
+  var pane = Pane.new(second, shape), allowed = most_loads_in_a_second(config) / config.sources.size
   while not input.is_at_end() {
     wanted = read_name(edit input)
     precision = Precision.of(read_byte(edit input)) else fail :damaged
@@ -180,11 +180,11 @@ fn read_loads(edit input: Cursor, second: Int, config: Config, shape: PaneShape)
   pane
 }
 
-// Forged counts mustn't overflow. If every source sent this many for every second of a window,
-// they'd still leave half of an Int for the receiver's own loads.
-fn most_loads(config: Config) -> Count {
+// Forged counts mustn't overflow. If parcels brought this many for every second of a window, they'd
+// still leave half of an Int for the receiver's own loads. One parcel may have a source's share.
+pub fn most_loads_in_a_second(config: Config) -> Count {
   longest = config.windows.map(window => window.length).max() else panic("there's always a window")
-  (1 << 62) / Int(longest) / config.sources.size
+  (1 << 62) / Int(longest)
 }
 
 fn read_bucket(edit input: Cursor) -> Bucket fails Refusal {

@@ -147,6 +147,7 @@ test "a parcel can't have so many loads that a window of them would overflow" {
   (finished, most) = (81, (1 << 62) / (8 * 2))
   expect received(with_number(one_load_in(0), finished, most - 1)).loads is some(pane)
     and pane.regions[1].count() == most
+    and pane.received == most
   expect received(with_number(one_load_in(0), finished, most)) fails :damaged
 }
 

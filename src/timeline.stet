@@ -123,6 +123,12 @@ pub fn Timeline.record(edit self, measurement: Measurement) {
   @accepted = proof_only(@accepted + [measurement])
 }
 
+// Returns how many loads have come in parcels for an open second.
+pub fn Timeline.received_in(self, second: Int) -> Int {
+  at = @open_seconds.partition_point(pane => pane.start < second)
+  if @open_seconds.get(at) is some(pane) and pane.start == second { pane.received } else { 0 }
+}
+
 // Adds the loads that another tracker had in one second.
 pub fn Timeline.record_second(edit self, loads: Pane) {
   proved require every series in @all_series { loads.start >= series.closed_until() }
