@@ -74,6 +74,8 @@ func takeParcel(tracker *pageload.Tracker, w http.ResponseWriter, request *http.
 		return http.StatusServiceUnavailable, err
 	case errors.Is(err, pageload.ErrTooEarly):
 		return http.StatusTooEarly, err
+	case errors.Is(err, pageload.ErrNoRoom):
+		return http.StatusTooManyRequests, err
 	default:
 		return http.StatusUnprocessableEntity, err
 	}

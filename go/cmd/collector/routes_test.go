@@ -83,3 +83,30 @@ func TestAPostedParcelIsTakenOrGivenAReason(t *testing.T) {
 	}
 	expect(bytes.NewReader(good), http.StatusServiceUnavailable, "closed")
 }
+
+func TestAParcelThatFindsNoRoomMayBeTriedAgain(t *testing.T) {
+	config := siteConfig()
+	config.Sources, config.MemoryLimit = []string{"a"}, 64<<10
+	receiver, err := pageload.New(config, noon)
+	if err != nil {
+		t.Fatal(err)
+	}
+	defer receiver.Close()
+
+	var last *httptest.ResponseRecorder
+	config.Sources, config.Name, config.Send = nil, "a", func(parcel []byte) {
+		last = httptest.NewRecorder()
+		routes(receiver).ServeHTTP(last, httptest.NewRequest("POST", "/parcels", bytes.NewReader(parcel)))
+	}
+	for i := range time.Duration(200) {
+		run, err := pageload.New(config, noon.Add(i*time.Microsecond))
+		if err != nil {
+			t.Fatal(err)
+		}
+		run.Record(pageload.Measurement{Region: "eu", At: noon})
+		run.Finish()
+	}
+	if last.Code != http.StatusTooManyRequests || isFinalRefusal(last.Code) || !strings.Contains(last.Body.String(), "no room") {
+		t.Errorf("got %d %q", last.Code, last.Body)
+	}
+}

@@ -117,3 +117,27 @@ func TestThreeCollectorsMakeOneReport(t *testing.T) {
 	a.stop()
 	a.waitFor("given up on")
 }
+
+func TestARestartedCollectorLosesNoLoad(t *testing.T) {
+	t.Parallel()
+	receiver := startProcess(t, "-sources", "a", "-lateness", "6s")
+	flags := []string{"-name", "a", "-send-to", receiver.url, "-lateness", "2s"}
+	first := startProcess(t, flags...)
+
+	// This is ahead of the clock, so that it's still open once the second run is up.
+	at := time.Now().Add(3 * time.Second)
+	first.postLoad(at)
+	first.stop()
+	second := startProcess(t, flags...)
+	second.postLoad(at)
+
+	// Whether the window is partial depends on how long the restart took.
+	receiver.waitFor("  overall  loads 2 ")
+	second.stop()
+	receiver.stop()
+	for _, run := range []*process{first, second} {
+		if printed, err := os.ReadFile(run.print); err != nil || strings.Contains(string(printed), "parcel") {
+			t.Errorf("got %v and\n%s", err, printed)
+		}
+	}
+}
