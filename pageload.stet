@@ -2,6 +2,7 @@
 // go/ has the package that Go programs import.
 import ./src/config { Config, ConfigError }
 import ./src/grid
+import ./src/ledger
 import ./src/measurements { Measurement }
 import ./src/outbox { Outbox }
 import ./src/panes { Pane }
@@ -35,6 +36,12 @@ pub unique type Tracker {
   claim @sources.size == @timeline.config.sources.size
   claim every source in @sources {
     source.first_open() == @now.seconds() - @timeline.config.max_lateness
+      and source.taken.capacity == @timeline.config.most_stretches(@timeline.shape.capacity)
+  }
+  claim every source in @sources {
+    every label in source.labels {
+      label.seconds.end - 1 <= @now.seconds() + @timeline.config.max_lead
+    }
   }
   claim every second in @timeline.open_seconds {
     -Int(@timeline.config.max_lateness)
@@ -45,6 +52,7 @@ pub unique type Tracker {
   claim (@outbox is not none) == (@timeline.config.name.size > 0)
   claim if @outbox is some(outbox) {
     outbox.first == @timeline.first_second
+      and outbox.run == @started.micros()
       and outbox.next == @now.seconds() - @timeline.config.max_lateness
       and outbox.is_right_for(@timeline.accepted, @whole_seconds())
   }
@@ -73,6 +81,13 @@ export fn Tracker.new(config: Config, now: Moment) -> Tracker fails ConfigError 
 }
 
 fn new_sources(timeline: Timeline, first_second: Int) -> List<Source> {
+  claim result.size == timeline.config.sources.size
+  claim every source in result {
+    source.labels.size == 0
+      and source.first_open() == first_second
+      and source.taken.capacity == timeline.config.most_stretches(timeline.shape.capacity)
+  }
+
   if timeline.config.sources.is_empty() { return [] }
   capacity = timeline.config.ledger_capacity(timeline.shape.capacity)
   timeline.config.sources.map(_ => Source.new(capacity, first_second))
@@ -133,12 +148,26 @@ fn Tracker.take_parcel(edit self, parcel: Parcel) fails Refusal {
   spec is_late = old @now.seconds() - parcel.label.seconds.start > old @timeline.config.max_lateness
   spec is_early = parcel.label.seconds.end - 1 - old @now.seconds() > old @timeline.config.max_lead
   spec is_repeat = parcel.label.repeats_any((old @sources)[parcel.source].labels)
+  spec has_too_many_runs = not (old @sources)[parcel.source].taken.would_fit(parcel.label)
+  spec has_too_many_loads = parcel.loads is some(pane) and (old self).would_overflow(pane)
 
-  claim fails == (is_late or is_early or is_repeat)
+  claim fails == (is_late or is_early or is_repeat or has_too_many_runs or has_too_many_loads)
   claim if fails {
     (fails :too_late and is_late)
       or (fails :too_early and is_early)
       or (fails :repeat and is_repeat)
+      or (fails :no_room and (has_too_many_runs or has_too_many_loads))
+  }
+
+  // A new run is never taken for a repeat, and a sender that's never restarted always has room.
+  spec earlier = (old @sources)[parcel.source].labels
+
+  claim if fails :repeat {
+    any label in earlier { label.run == parcel.label.run }
+  }
+
+  claim if fails :no_room and not has_too_many_loads {
+    any label in earlier { label.run != parcel.label.run }
   }
 
   claim if fails { identical(self, old self) }
@@ -152,6 +181,12 @@ fn Tracker.take_parcel(edit self, parcel: Parcel) fails Refusal {
 
   claim @has_only_recorded_since(old self)
 
+  proof ledger.one_run_needs_little(
+    @sources[parcel.source].taken,
+    parcel.label.run,
+    @now.seconds() + @timeline.config.max_lead + 1,
+  )
+
   seconds = parcel.label.seconds
   if seconds.start < @first_open_second(@now) { fail :too_late }
   if seconds.end - 1 > @now.seconds() + @timeline.config.max_lead { fail :too_early }
@@ -164,6 +199,8 @@ fn Tracker.take_parcel(edit self, parcel: Parcel) fails Refusal {
 }
 
 fn Tracker.can_add_up(self, second: Pane) -> Bool {
+  claim result != @would_overflow(second)
+
   second.received
     <= parcels.most_loads_in_a_second(@timeline.config) - @timeline.received_in(second.start)
 }
@@ -250,6 +287,15 @@ spec fn Tracker.is_right_verdict(self, measurement: Measurement, verdict: Verdic
     :negative_time => measurement.nanoseconds < 0
     :too_late => @now.seconds() - measurement.second > config.max_lateness
     :too_early => measurement.second - @now.seconds() > config.max_lead
+  }
+}
+
+// If parcels brought so many loads for each of its seconds, the longest window would have over
+// 2^62.
+spec fn Tracker.would_overflow(self, loads: Pane) -> Bool {
+  most = (1 << 62) / max(@timeline.config.windows.map(window => window.length).max() else 1, 1)
+  loads.received > most or any open in @timeline.open_seconds {
+    open.start == loads.start and open.received + loads.received > most
   }
 }
 

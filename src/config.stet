@@ -93,6 +93,9 @@ pub fn Config.histogram_capacity(self) -> Capacity fails ConfigError {
 // what's spare. That includes a histogram, since no report is made while a parcel is being read.
 pub fn Config.ledger_capacity(self, capacity: Capacity) -> Int {
   require not @sources.is_empty()
+  proved require @bytes_for(@most_panes(), capacity) <= @memory_limit
+
+  claim result == @most_stretches(capacity) and result >= @max_lateness + @max_lead + 4
 
   spare = @memory_limit - Int(@peak_bytes(capacity)) + capacity * bucket_bytes
   Int(@open_seconds()) + stretches_in_overhead + spare / @sources.size / stretch_bytes
@@ -225,6 +228,13 @@ spec fn Config.bytes_for_parcels(self) -> Int {
     + 64 * (1 + @sources.size + @region_names.size)
     + 3 * (@name.size + @sources.sum(name => name.size) + @region_names.sum(name => name.size))
     + @sources.size * (512 + 64 * (@max_lateness + 1 + @max_lead))
+}
+
+// Past those that its source's charge covers, a stretch costs 48 bytes of what the rest leaves
+// over.
+pub spec fn Config.most_stretches(self, capacity: Int) -> Int {
+  spare = @memory_limit - (@bytes_for(@most_panes(), capacity) - 40 * capacity)
+  @max_lateness + @max_lead + 4 + spare / max(@sources.size, 1) / 48
 }
 
 pub spec fn Config.most_panes(self) -> Int {

@@ -23,9 +23,11 @@ pub type Outbox {
     @sent.count(parcel => parcel.label.seconds.has(second)) == Int(@first <= second < @next)
   }
   claim @first <= @next and every parcel in @sent { parcel.label.seconds.end <= @next }
+  claim every parcel in @sent { parcel.label.run == @run }
 
 pub fn Outbox.new(timeline: Timeline, run: Run, first_second: Int) -> Outbox {
   claim result.first == first_second and result.next == first_second and result.sent.size == 0
+  claim result.run == run
 
   var bytes = List<u8>()
   bytes.reserve_exact(parcels.largest_size(timeline.config, timeline.shape.capacity))

@@ -19,7 +19,10 @@ pub type Source {
   claim @taken.first == @whole.first
 
 pub fn Source.new(ledger_capacity: Int, first_open: Int) -> Source {
+  proved require ledger_capacity >= 0
+
   claim result.labels.size == 0 and result.first_open() == first_open
+  claim result.taken.capacity == ledger_capacity
 
   Source { taken: Ledger.new(ledger_capacity, first_open), whole: SecondSet.new(first_open) }
 }
@@ -34,9 +37,10 @@ pub fn Source.is_repeat(self, label: Label) -> Bool {
 
 pub fn Source.accept(edit self, label: Label) {
   proved require @first_open() <= label.seconds.start < label.seconds.end
-  proved require not label.repeats_any(@labels)
+  proved require not label.repeats_any(@labels) and @taken.would_fit(label)
 
   claim @labels == old @labels + [label] and @first_open() == (old self).first_open()
+  claim @taken.capacity == old @taken.capacity
 
   @taken.add(label)
   if label.is_whole { @whole.add(label.seconds) }
@@ -48,6 +52,7 @@ pub fn Source.forget_before(edit self, first_open: Int) {
   proved require first_open >= @first_open()
 
   claim @labels == old @labels and @first_open() == first_open
+  claim @taken.capacity == old @taken.capacity
 
   @taken.forget_before(first_open)
   @whole.forget_before(first_open)
