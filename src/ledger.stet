@@ -148,10 +148,6 @@ pub proof fn one_run_needs_little(ledger: Ledger, run: Run, end: Int) {
   }
 
   if every label in ledger.added { label.run == run and label.seconds.end <= end } {
-    prove every stretch in ledger.stretches { stretch.run == run and stretch.end <= end } by {
-      prove was_sent(stretch.run, stretch.end - 1, ledger.added)
-    }
-
     pigeonhole_in_range(ledger.stretches, stretch => stretch.end, ledger.first + 1, end + 1)
   }
 }

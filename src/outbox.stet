@@ -49,8 +49,6 @@ pub fn Outbox.send_before(
   claim @next == until and @first == old @first and @is_right_for(timeline.accepted, watched)
 
   for at, second in timeline.open_seconds {
-    invariant old @next <= @next <= until and @first == old @first
-
     // The panes that have been sent are just those before this one.
     invariant every i, pane in timeline.open_seconds { (pane.start < @next) == (i < at) }
 

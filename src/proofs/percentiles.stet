@@ -74,8 +74,6 @@ proof fn high_end_is_tight(histogram: Histogram, rank: Int, high: Nanoseconds) {
     buckets_are_apart(buckets, precision)
     grid.cells_are_narrow(buckets[at].low, high, precision)
     later_ones_are_unseen(buckets, at, buckets[at].low - 1)
-    prove histogram.loads.count(load => not load.timed_out and load.time <= buckets[at].low - 1)
-      < rank
   }
 }
 
