@@ -26,7 +26,8 @@ type Config struct {
 	MemoryLimit int64
 
 	// A Tracker with a Name is a sender. Advance and Finish call Send with each parcel that they make,
-	// before they return. The Tracker isn't locked by then, and the bytes are yours to keep.
+	// before they return. The Tracker isn't locked by then, and the bytes are yours to keep. Each Tracker
+	// that starts at a different time is another run of its Name, and a receiver counts them all.
 	Name string
 	Send func(parcel []byte)
 	// A Tracker with Sources instead can Receive the parcels of the senders with those names. Its

@@ -114,6 +114,16 @@ func TestARunsParcelThatIsHeldBackIsNotCounted(t *testing.T) {
 	r.expectReports(loadsOfFirstRun, quietInFull)
 }
 
+// This is the one way that a report can lack loads, and name no source.
+func TestALostParcelGoesUnnoticedIfAnotherRunSentItsSecondWhole(t *testing.T) {
+	r := startRestart(t)
+	first := r.firstRun()
+	r.record(first, 2, 3*time.Second, 12)
+	parcels := r.finish(first)
+	r.offer(nil, slices.Concat(parcels[:len(parcels)-1], r.moveOn(r.secondRun()))...)
+	r.expectReports(loadsOfBothRuns, quietInFull)
+}
+
 func TestThreeRunsAreNamedAsOneSource(t *testing.T) {
 	r := startRestart(t)
 	third := r.startRun(noonPlus(6).Add(time.Second / 2))

@@ -59,6 +59,40 @@ func TestASenderAndItsReceiverStayWithinTheirLimits(t *testing.T) {
 	}
 }
 
+// These settings have few histograms, so the runs get nearly all of the limit.
+func TestEndlessRestartsKeepAReceiverWithinItsLimit(t *testing.T) {
+	if ranInOwnProcess(t) {
+		return
+	}
+	threads := startThreads(t, 8)
+	config := lastMinute()
+	config.Regions, config.Windows[0].Length, config.Sources = regions(1), time.Second, []string{"a"}
+	receiver := startStream(t, config)
+	var refusal error
+	config.Sources, config.MemoryLimit = nil, 64<<10
+	config.Name, config.Send = "a", func(parcel []byte) { refusal = receiver.tracker.Receive(parcel) }
+
+	now := receiver.now
+	for turn := 0; refusal == nil; turn++ {
+		threads[turn%len(threads)](func() {
+			for range 20_000 {
+				now = now.Add(time.Microsecond)
+				run, err := pageload.New(config, now)
+				if err != nil {
+					refusal = err
+					return
+				}
+				run.Record(pageload.Measurement{Region: config.Regions[0], At: now})
+				run.Finish()
+			}
+		})
+		receiver.expectWithinLimit()
+	}
+	if refusal != pageload.ErrNoRoom {
+		t.Error(refusal)
+	}
+}
+
 // Busy and quiet stretches follow each other, each on any thread, with any settings.
 func TestNoStreamTakesTheProcessPastTheLimit(t *testing.T) {
 	for seed := range uint64(24) {
