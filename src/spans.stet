@@ -23,14 +23,6 @@ pub fn SecondSet.new(first: Int) -> SecondSet {
   SecondSet { first: proof_only(first) }
 }
 
-pub fn SecondSet.has_any(self, seconds: Span) -> Bool {
-  proved require @first <= seconds.start < seconds.end
-
-  claim result == any second in seconds.start..seconds.end { is_in(second, @added) }
-
-  @spans.any(span => span.start < seconds.end and seconds.start < span.end)
-}
-
 pub fn SecondSet.has_all(self, seconds: Span) -> Bool {
   proved require seconds.start < seconds.end and @first <= seconds.end
 
