@@ -1,7 +1,7 @@
 # Notes
 
 ## Open questions about the spec
-- **What if a source has more runs than the receiver can remember?** There's no end to how many runs can send one open second, and rules 6 and 7 outrank taking them all. So a parcel that doesn't fit in its source's share of the memory is refused for a new reason, "no room", and never as a repeat. README.md says how much room there is. The parcel is then as good as lost, so rule 8's exception covers it. The room could be larger if it came out of the histograms, which would widen some ranges.
+None.
 
 ## Rules that must always hold
 1. The true percentile of the accepted measurements lies within the reported range, however long the loads that timed out would really have taken.
@@ -11,10 +11,11 @@
 5. An accepted measurement is counted once in each window that covers its timestamp, and in no other. A refused one is counted nowhere, and the caller is told why.
 6. Memory stays within the limit that I set, however long the stream runs, and no measurement is dropped to keep it there. That goes for senders and receivers too, whatever arrives.
 7. A load in an accepted parcel counts once in each window that covers it, whichever run made it, and however parcels are repeated or reordered. Rules 1 to 4 hold for the combined loads.
-8. A report that names no missing source holds every load that its sources accepted for that window. The one exception is where one run sent a second whole, and another's parcel for it was lost.
+8. A report that names no missing source holds every load that its sources accepted for that window. The one exception is where one run sent a second whole, and another run's loads for it were never taken by this receiver. Their parcel may have been lost, refused or taken by an earlier receiver, or their run killed before it made one.
 9. A parcel is taken whole or refused whole. A refusal changes nothing, and gives a true reason. No parcel moves the clock, and no bytes close the receiver, even forged ones.
 10. A receiver that's slow or down never holds up a sending collector's loads or reports.
 11. No parcel is refused as a repeat of another run's.
+12. A parcel that doesn't fit in its source's share of the memory is refused as "no room". Each source has the places that README.md guarantees it, and that room doesn't come out of the histograms.
 
 ## Other rules
 - "Too few" means that less than one measurement's worth lies beyond the percentile. So p50 needs 2, p99 (and p1) needs 100, and p99.9 needs 1,000.

@@ -114,7 +114,7 @@ func TestARunsParcelThatIsHeldBackIsNotCounted(t *testing.T) {
 	r.expectReports(loadsOfFirstRun, quietInFull)
 }
 
-// This is the one way that a report can lack loads, and name no source.
+// These two show the one exception, by which a report can lack loads and name no source.
 func TestALostParcelGoesUnnoticedIfAnotherRunSentItsSecondWhole(t *testing.T) {
 	r := startRestart(t)
 	first := r.firstRun()
@@ -122,6 +122,18 @@ func TestALostParcelGoesUnnoticedIfAnotherRunSentItsSecondWhole(t *testing.T) {
 	parcels := r.finish(first)
 	r.offer(nil, slices.Concat(parcels[:len(parcels)-1], r.moveOn(r.secondRun()))...)
 	r.expectReports(loadsOfBothRuns, quietInFull)
+}
+
+func TestARunThatMadeNoParcelGoesUnnoticedIfAnotherSentItsSecondWhole(t *testing.T) {
+	r := startRestart(t)
+	earlier := r.startRun(noonPlus(-1))
+	r.record(earlier, 1, time.Second, 2)
+	earlier.Close()
+	r.offer(nil, slices.Concat(earlier.parcels, r.moveOn(r.startRun(noon)))...)
+	advance(t, r.receiver, noonPlus(20))
+	if count := r.report().Overall.Count; count != 0 {
+		t.Errorf("got %d loads", count)
+	}
 }
 
 func TestThreeRunsAreNamedAsOneSource(t *testing.T) {
