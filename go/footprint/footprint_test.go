@@ -93,6 +93,57 @@ func TestEndlessRestartsKeepAReceiverWithinItsLimit(t *testing.T) {
 	}
 }
 
+// Every other parcel is lost, so each run needs a place for each one that arrives.
+func TestAReceiverWithManySourcesStaysWithinItsLimit(t *testing.T) {
+	if ranInOwnProcess(t) {
+		return
+	}
+	config := pageload.Config{
+		Regions:     []string{"eu"},
+		Windows:     []pageload.Window{{Length: 10 * time.Second, Step: 10 * time.Second}},
+		Percentiles: []float64{50},
+	}
+	var sources []string
+	for i := range 10_000 {
+		sources = append(sources, fmt.Sprint("s", i))
+	}
+	var parcels [2][66][][]byte
+	for run := range parcels {
+		for _, source := range sources {
+			second, config := 0, config
+			config.Name, config.MemoryLimit, config.Send = source, 64<<10, func(parcel []byte) {
+				if second%2 == 0 {
+					parcels[run][second] = append(parcels[run][second], parcel)
+				}
+				second++
+			}
+			sender := newStream(t, config, noon.Add(time.Duration(run)*time.Microsecond))
+			sender.pass(66, 1)
+			sender.tracker.Close()
+		}
+	}
+
+	config.Sources, config.MaxLateness = sources, 65*time.Second
+	config.MemoryLimit = smallestLimit(t, config)
+	receiver, taken := startStream(t, config), 0
+	receiver.pass(65, 0)
+	for run := range parcels {
+		for _, second := range parcels[run] {
+			for _, parcel := range second {
+				if err := receiver.tracker.Receive(parcel); err != nil {
+					t.Fatal(err)
+				}
+				taken++
+			}
+		}
+	}
+	receiver.expectWithinLimit()
+	runtime.KeepAlive(&parcels)
+	if taken != 660_000 {
+		t.Errorf("%d parcels were taken", taken)
+	}
+}
+
 // Busy and quiet stretches follow each other, each on any thread, with any settings.
 func TestNoStreamTakesTheProcessPastTheLimit(t *testing.T) {
 	for seed := range uint64(24) {
@@ -191,12 +242,18 @@ func anyConfig(t *testing.T, random *rand.Rand) pageload.Config {
 		config.Windows = append(config.Windows, pageload.Window{Length: step * time.Duration(1+random.IntN(40)), Step: step})
 	}
 
+	config.MemoryLimit = smallestLimit(t, config)
+	return config
+}
+
+func smallestLimit(t *testing.T, config pageload.Config) (limit int64) {
+	config.MemoryLimit = 0
 	_, refusal := pageload.New(config, time.Now())
 	const format = "pageload: these settings need a memory limit of at least %d"
-	if _, err := fmt.Sscanf(refusal.Error(), format, &config.MemoryLimit); err != nil {
+	if _, err := fmt.Sscanf(refusal.Error(), format, &limit); err != nil {
 		t.Fatal(refusal)
 	}
-	return config
+	return limit
 }
 
 // ranInOwnProcess runs the test again in a new process, where it can't use memory that another test
@@ -247,14 +304,23 @@ type stream struct {
 	bytesBefore int64
 }
 
+var noon = time.Date(2027, 1, 8, 12, 0, 0, 0, time.UTC)
+
+// startStream makes a tracker, and measures the process from just before that.
 func startStream(t *testing.T, config pageload.Config) *stream {
-	s := &stream{T: t, config: config, now: time.Unix(1_800_000_000, 0), bytesBefore: residentBytes(t)}
-	var err error
-	if s.tracker, err = pageload.New(config, s.now); err != nil {
-		t.Fatal(err)
-	}
+	bytesBefore := residentBytes(t)
+	s := newStream(t, config, noon)
+	s.bytesBefore = bytesBefore
 	t.Cleanup(s.tracker.Close)
 	return s
+}
+
+func newStream(t *testing.T, config pageload.Config, now time.Time) *stream {
+	tracker, err := pageload.New(config, now)
+	if err != nil {
+		t.Fatal(err)
+	}
+	return &stream{T: t, tracker: tracker, config: config, now: now}
 }
 
 // pass lets some seconds go by, with so many loads in each.
