@@ -181,6 +181,60 @@ func TestAReceiverStaysWithinTheLimitAsEachSettingGrows(t *testing.T) {
 	})
 }
 
+// Each source is given all that it can be, in any order, while every histogram is in use too.
+func TestNoParcelsTakeAReceiverPastItsLimit(t *testing.T) {
+	for seed := range uint64(300) {
+		t.Run(fmt.Sprint("seed ", seed), func(t *testing.T) {
+			random := rand.New(rand.NewPCG(seed, 10))
+			open, morePlaces := 1+random.IntN(1<<random.IntN(10)), random.IntN(1<<random.IntN(10))
+			config := Config{
+				Regions: []string{"eu"},
+				Windows: []Window{{time.Second, time.Second}},
+				MaxLead: time.Duration(open-1) * time.Second,
+			}
+			padding := strings.Repeat("s", random.IntN(1<<random.IntN(10)))
+			for i := range 1 + random.IntN(min(500, 15_000/(open+morePlaces))) {
+				config.Sources = append(config.Sources, fmt.Sprint(i, padding))
+			}
+			config.MemoryLimit = smallestLimit(t, config) + int64(48*morePlaces*len(config.Sources))
+			s := &site{T: t, receiver: startAtNoon(t, config)}
+			setSize(&s.receiver.state.heap.limit, config.MemoryLimit)
+
+			for second := range open {
+				recordAll(t, s.receiver, 1, Measurement{Region: "eu", At: noonPlus(second)})
+			}
+			s.fillEverySource(random, open)
+			advance(t, s.receiver, noonPlus(1))
+			if err := finishWithinLimit(s.receiver); err != nil {
+				t.Errorf("%d sources and %d open seconds, in %d bytes: %v", len(config.Sources), open, config.MemoryLimit, err)
+			}
+		})
+	}
+}
+
+// fillEverySource offers every other open second, from one run after another, until no source has room.
+// The sources take turns of a drawn length, so that they may grow together or one at a time.
+func (s *site) fillEverySource(random *rand.Rand, open int) {
+	s.Helper()
+	sources, taken := slices.Clone(s.receiver.config.Sources), map[string]int{}
+	turn, perRun := []int{1, 1, 5, 1000}[random.IntN(4)], (open+1)/2
+	for len(sources) > 0 {
+		sources = slices.DeleteFunc(sources, func(source string) (isFull bool) {
+			for range turn {
+				run, second := taken[source]/perRun, taken[source]%perRun*2
+				err := s.receiver.Receive(forgeRun(source, run, noonPlus(second), forgeRegion("eu", 1, 1)))
+				if err == ErrNoRoom && taken[source] >= open+3 {
+					return true
+				} else if err != nil {
+					s.Fatalf("after %d parcels from %s: %v", taken[source], source, err)
+				}
+				taken[source]++
+			}
+			return false
+		})
+	}
+}
+
 func TestASenderStaysWithinTheLimitAsEachSettingGrows(t *testing.T) {
 	grown(t, func(t *testing.T, config Config) {
 		config.Name, config.Send, config.Sources = config.Sources[0], func([]byte) {}, nil
