@@ -37,6 +37,7 @@ pub unique type Tracker {
   claim every source in @sources {
     source.first_open() == @now.seconds() - @timeline.config.max_lateness
       and source.taken.capacity == @timeline.config.most_stretches(@timeline.shape.capacity)
+      and source.whole.reach == @timeline.config.max_lateness + 1 + @timeline.config.max_lead
   }
   claim every source in @sources {
     every label in source.labels {
@@ -86,11 +87,14 @@ fn new_sources(timeline: Timeline, first_second: Int) -> List<Source> {
     source.labels.size == 0
       and source.first_open() == first_second
       and source.taken.capacity == timeline.config.most_stretches(timeline.shape.capacity)
+      and source.whole.reach == timeline.config.max_lateness + 1 + timeline.config.max_lead
   }
 
   if timeline.config.sources.is_empty() { return [] }
   capacity = timeline.config.ledger_capacity(timeline.shape.capacity)
-  timeline.config.sources.map(_ => Source.new(capacity, first_second))
+  timeline.config.sources.map(
+    _ => Source.new(capacity, timeline.config.open_seconds(), first_second)
+  )
 }
 
 export fn describe(error: ConfigError) -> Text { "{error}" }

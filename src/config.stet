@@ -98,8 +98,10 @@ pub fn Config.ledger_capacity(self, capacity: Capacity) -> Int {
   claim result == @most_stretches(capacity) and result >= @max_lateness + @max_lead + 4
 
   spare = @memory_limit - Int(@peak_bytes(capacity)) + capacity * bucket_bytes
-  Int(@open_seconds()) + stretches_in_overhead + spare / @sources.size / stretch_bytes
+  @open_seconds() + stretches_in_overhead + spare / @sources.size / stretch_bytes
 }
+
+pub fn Config.open_seconds(self) -> Size { Int(@max_lateness) + 1 + Int(@max_lead) }
 
 pub fn Config.is_sender(self) -> Bool { not @name.is_empty() }
 
@@ -139,7 +141,7 @@ const name_overhead = 64
 const source_overhead = 512
 const source_bytes_per_second = 64
 
-// This is twice a stretch's size, to cover the blocks that a ledger has outgrown.
+// This is twice a stretch's size, to cover the blocks that a ledger has outgrown, and rounding.
 const stretch_bytes = 48
 const stretches_in_overhead = 3
 
@@ -173,7 +175,7 @@ fn Config.parcel_overhead(self) -> i128 {
   page_bytes
     + names * name_overhead
     + 3 * name_bytes
-    + i128(@sources.size) * (source_overhead + @open_seconds() * source_bytes_per_second)
+    + i128(@sources.size) * (source_overhead + i128(@open_seconds()) * source_bytes_per_second)
 }
 
 // Besides those in panes, a report needs two histograms, and coarsening needs one. The parcel
@@ -182,10 +184,8 @@ fn Config.most_histograms(self) -> i128 {
   claim result == @histograms_for(@most_panes())
 
   steps = @windows.sum(window => i128(window.length / window.step))
-  (@open_seconds() + steps + i128(Int(@uses_parcels()))) * i128(@region_count) + 3
+  (i128(@open_seconds()) + steps + i128(Int(@uses_parcels()))) * i128(@region_count) + 3
 }
-
-fn Config.open_seconds(self) -> i128 { i128(@max_lateness) + 1 + i128(@max_lead) }
 
 // The claims are written in terms of these, which share no function or constant with the code
 // above, so that a slip there can't change the claims with it.

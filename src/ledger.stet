@@ -1,4 +1,5 @@
 // Which of the open seconds have been taken from each run of one source.
+import ./growth { room_to_reserve }
 import ./parcels { Label, Run, was_sent }
 
 // Some seconds in a row, from `start` up to, but not including, `end`.
@@ -67,7 +68,7 @@ pub fn Ledger.add(edit self, label: Label) {
   (at, seconds) = (@place_of(label), label.seconds)
   match (@joins_previous(at, label), @joins_next(at, label)) {
     (false, false) => {
-      @stretches.reserve_exact(size_to_reserve(@stretches.size + 1, @capacity) - @stretches.size)
+      @stretches.reserve_exact(room_to_reserve(@stretches.size, @capacity))
       @stretches.insert(at, Stretch { run: label.run, start: seconds.start, end: seconds.end })
     }
     (true, false) => @stretches[at - 1].end = seconds.end
@@ -106,14 +107,6 @@ fn Ledger.joins_previous(self, at: Size, label: Label) -> Bool {
 
 fn Ledger.joins_next(self, at: Size, label: Label) -> Bool {
   @stretches.get(at) is some(next) and next.run == label.run and next.start == label.seconds.end
-}
-
-// A list that doubled by itself would overshoot the memory limit. These sizes double too, but end
-// at the capacity, so together they're less than twice that.
-fn size_to_reserve(needed: Int, capacity: Int) -> Int {
-  var size = capacity
-  while size / 2 >= max(needed, 4) { size /= 2 }
-  size
 }
 
 // The claims are written in terms of these definitions.

@@ -18,13 +18,16 @@ pub type Source {
   claim every second: Int { is_in(second, @whole.added) == @has_sent_whole(second) }
   claim @taken.first == @whole.first
 
-pub fn Source.new(ledger_capacity: Int, first_open: Int) -> Source {
+pub fn Source.new(ledger_capacity: Int, open_seconds: Size, first_open: Int) -> Source {
   proved require ledger_capacity >= 0
 
   claim result.labels.size == 0 and result.first_open() == first_open
-  claim result.taken.capacity == ledger_capacity
+  claim result.taken.capacity == ledger_capacity and result.whole.reach == open_seconds
 
-  Source { taken: Ledger.new(ledger_capacity, first_open), whole: SecondSet.new(first_open) }
+  Source {
+    taken: Ledger.new(ledger_capacity, first_open),
+    whole: SecondSet.new(open_seconds, first_open),
+  }
 }
 
 pub fn Source.is_repeat(self, label: Label) -> Bool {
@@ -37,10 +40,11 @@ pub fn Source.is_repeat(self, label: Label) -> Bool {
 
 pub fn Source.accept(edit self, label: Label) {
   proved require @first_open() <= label.seconds.start < label.seconds.end
+  proved require label.seconds.end <= @first_open() + @whole.reach
   proved require not label.repeats_any(@labels) and @taken.would_fit(label)
 
   claim @labels == old @labels + [label] and @first_open() == (old self).first_open()
-  claim @taken.capacity == old @taken.capacity
+  claim @taken.capacity == old @taken.capacity and @whole.reach == old @whole.reach
 
   @taken.add(label)
   if label.is_whole { @whole.add(label.seconds) }
@@ -52,7 +56,7 @@ pub fn Source.forget_before(edit self, first_open: Int) {
   proved require first_open >= @first_open()
 
   claim @labels == old @labels and @first_open() == first_open
-  claim @taken.capacity == old @taken.capacity
+  claim @taken.capacity == old @taken.capacity and @whole.reach == old @whole.reach
 
   @taken.forget_before(first_open)
   @whole.forget_before(first_open)
