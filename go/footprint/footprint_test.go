@@ -212,11 +212,34 @@ func TestATrackerThatEndsGivesItsMemoryBack(t *testing.T) {
 		s.pass(60, 1)
 		s.pass(30, 0)
 		s.expectWithinLimit()
-		if round%2 == 0 {
-			s.tracker.Close()
-		} else if _, err := s.tracker.Finish(); err != nil {
-			t.Fatal(err)
-		}
+		s.end(round%2 == 1)
+	}
+}
+
+func TestReplacingATrackerTakesNoMoreMemory(t *testing.T) {
+	config := lastMinute()
+	config.Regions, config.MemoryLimit = regions(500), 100_000_000
+	for _, c := range []struct {
+		threads  int // With none, the test's own goroutine runs wherever Go puts it.
+		finishes bool
+	}{{0, true}, {0, false}, {8, true}, {8, false}} {
+		t.Run(fmt.Sprint(c.threads, "_", c.finishes), func(t *testing.T) {
+			if ranInOwnProcess(t) {
+				return
+			}
+			threads := startThreads(t, c.threads)
+			if c.threads == 0 {
+				threads = append(threads, func(job func()) { job() })
+			}
+			bytesBefore := residentBytes(t)
+			for round := range 40 {
+				var s *stream
+				onThread := threads[round%len(threads)]
+				onThread(func() { s = newStream(t, config, noon); s.pass(70, 1) })
+				expectGrowthWithin(t, bytesBefore, config.MemoryLimit)
+				onThread(func() { s.end(c.finishes) })
+			}
+		})
 	}
 }
 
@@ -339,9 +362,19 @@ func (s *stream) pass(seconds, loads int) {
 	}
 }
 
-func (s *stream) expectWithinLimit() {
-	if grown := residentBytes(s.T) - s.bytesBefore; grown > s.config.MemoryLimit+goAllowance {
-		s.Fatalf("the process grew by %d KB, for a limit of %d KB", grown>>10, s.config.MemoryLimit>>10)
+func (s *stream) end(finishes bool) {
+	if !finishes {
+		s.tracker.Close()
+	} else if _, err := s.tracker.Finish(); err != nil {
+		s.Error(err)
+	}
+}
+
+func (s *stream) expectWithinLimit() { expectGrowthWithin(s.T, s.bytesBefore, s.config.MemoryLimit) }
+
+func expectGrowthWithin(t *testing.T, bytesBefore, limit int64) {
+	if grown := residentBytes(t) - bytesBefore; grown > limit+goAllowance {
+		t.Fatalf("the process grew by %d KB, for a limit of %d KB", grown>>10, limit>>10)
 	}
 }
 
