@@ -243,6 +243,46 @@ func TestReplacingATrackerTakesNoMoreMemory(t *testing.T) {
 	}
 }
 
+// Trackers with any settings are made, used and ended, each on any thread. Small ones come in crowds.
+func TestTrackersThatComeAndGoStayWithinTheLimitsInUse(t *testing.T) {
+	for seed := range uint64(12) {
+		t.Run(fmt.Sprint(seed), func(t *testing.T) {
+			if ranInOwnProcess(t) {
+				return
+			}
+			random := rand.New(rand.NewPCG(seed, 11))
+			threads := startThreads(t, 1+random.IntN(12))
+			onAnyThread := func(job func()) { threads[random.IntN(len(threads))](job) }
+			crowds := make([][]*stream, 1+random.IntN(3))
+			var inUse, mostInUse int64
+			bytesBefore := residentBytes(t)
+			for range 12 {
+				crowd := &crowds[random.IntN(len(crowds))]
+				for _, s := range *crowd {
+					onAnyThread(func() { s.end(random.IntN(2) == 0) })
+					inUse -= s.config.MemoryLimit
+				}
+				*crowd = nil
+
+				config := anyConfig(t, random)
+				if random.IntN(2) == 0 {
+					config.Regions = regions(1)
+					config.MemoryLimit = smallestLimit(t, config)
+				}
+				onAnyThread(func() {
+					for range 1 + random.Int64N(1+(20<<20)/config.MemoryLimit) {
+						s := newStream(t, config, noon)
+						s.pass(150, 1)
+						*crowd, inUse = append(*crowd, s), inUse+config.MemoryLimit
+					}
+				})
+				mostInUse = max(mostInUse, inUse)
+				expectGrowthWithin(t, bytesBefore, mostInUse)
+			}
+		})
+	}
+}
+
 func lastMinute() pageload.Config {
 	return pageload.Config{
 		Regions:     regions(100),
