@@ -1,5 +1,6 @@
 // A pane holds each region's loads for one stretch of time: a second, or one step of a window.
 import ./grid { Precision }
+import ./growth { room_to_reserve }
 import ./histogram { Bucket, Capacity, Count, Histogram, Load, fits_cell, stand_ins }
 import ./measurements { Measurement, in_region, loads_of, measured }
 
@@ -73,9 +74,10 @@ pub fn Pane.merge(edit self, other: Pane) {
   @measurements = proof_only(@measurements + other.measurements)
 }
 
-// Returns the position of the pane that begins at `start`, in a list that's in order of time. Panes
-// are only made once they're needed, so a quiet stretch costs neither time nor memory.
-pub fn find_or_insert(edit panes: List<Pane>, start: Int, shape: PaneShape) -> Size {
+// Returns the position of the pane that begins at `start`, in a list that's in order of time and
+// never has more than `most`. Panes are only made once they're needed, so a quiet stretch costs
+// neither time nor memory.
+pub fn find_or_insert(edit panes: List<Pane>, start: Int, shape: PaneShape, most: Int) -> Size {
   proved require are_in_order(panes) and have_shape(panes, shape)
 
   claim result < panes.size and panes[result].start == start
@@ -84,7 +86,11 @@ pub fn find_or_insert(edit panes: List<Pane>, start: Int, shape: PaneShape) -> S
     or (panes[result].measurements.size == 0 and identical(panes.without(result), old panes))
 
   at = panes.partition_point(pane => pane.start < start)
-  if at == panes.size or panes[at].start != start { panes.insert(at, Pane.new(start, shape)) }
+  if at == panes.size or panes[at].start != start {
+    panes.reserve_exact(room_to_reserve(panes.size, most))
+    panes.insert(at, Pane.new(start, shape))
+  }
+
   at
 }
 

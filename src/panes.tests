@@ -3,7 +3,7 @@ const two_regions = PaneShape { region_count: 2, capacity: 64 }
 test "panes stay in order, with one for each start" {
   var panes = List<Pane>()
   for start in [5, 3, 5, 9, 4, 3] {
-    at = find_or_insert(edit panes, start, two_regions)
+    at = find_or_insert(edit panes, start, two_regions, 4)
     expect panes[at].start == start
   }
 

@@ -52,7 +52,7 @@ pub fn Series.roll_in(edit self, second: Pane) {
   claim @rolled_in == old @rolled_in + second.measurements
   claim @window == old @window and @end == old @end and @shape == old @shape
 
-  at = find_or_insert(edit @steps, @end - @window.step, @shape)
+  at = find_or_insert(edit @steps, @end - @window.step, @shape, @window.length / @window.step)
   @steps[at].merge(second)
   @rolled_in = proof_only(@rolled_in + second.measurements)
 }

@@ -118,7 +118,7 @@ pub fn Timeline.record(edit self, measurement: Measurement) {
       or any earlier in old @open_seconds { earlier.start == second.start }
   }
 
-  at = find_or_insert(edit @open_seconds, measurement.second, @shape)
+  at = find_or_insert(edit @open_seconds, measurement.second, @shape, @config.open_seconds())
   @open_seconds[at].record(measurement)
   @accepted = proof_only(@accepted + [measurement])
 }
@@ -146,7 +146,7 @@ pub fn Timeline.record_second(edit self, loads: Pane) {
       or any earlier in old @open_seconds { earlier.start == second.start }
   }
 
-  at = find_or_insert(edit @open_seconds, loads.start, @shape)
+  at = find_or_insert(edit @open_seconds, loads.start, @shape, @config.open_seconds())
   @open_seconds[at].merge(loads)
   @accepted = proof_only(@accepted + loads.measurements)
 }
