@@ -9,7 +9,7 @@ None.
 3. Regional counts add up exactly to the overall count.
 4. A window with too few measurements for a percentile says so, and one with enough gives a range.
 5. An accepted measurement is counted once in each window that covers its timestamp, and in no other. A refused one is counted nowhere, and the caller is told why.
-6. Memory stays within the limit that I set, however long the stream runs, and no measurement is dropped to keep it there. That goes for senders and receivers too, whatever arrives.
+6. Memory stays within the limit that I set, however long the stream runs, and no measurement is dropped to keep it there. That goes for senders and receivers too, whatever arrives. However many trackers come and go, and on whichever threads, the process grows by no more than the largest total of the limits that were in use at once, and 2 MB.
 7. A load in an accepted parcel counts once in each window that covers it, whichever run made it, and however parcels are repeated or reordered. Rules 1 to 4 hold for the combined loads.
 8. A report that names no missing source holds every load that its sources accepted for that window. The one exception is where one run sent a second whole, and another run's loads for it were never taken by this receiver. Their parcel may have been lost, refused or taken by an earlier receiver, or their run killed before it made one.
 9. A parcel is taken whole or refused whole. A refusal changes nothing, and gives a true reason. No parcel moves the clock, and no bytes close the receiver, even forged ones.

@@ -1,5 +1,4 @@
 #pragma once
-#include <stdlib.h>
 #include "lib/pageload.h"
 #include "pool.h"
 
@@ -10,9 +9,9 @@
 #undef pageload_U8ListList
 #undef pageload_WindowList
 
-// A tracker, the heap that all of its calls have to use, and the pool that the heap draws on.
+// A tracker, the heap that all of its calls have to use, and the pool that they're both in.
 typedef struct {
-  Pool pool;
+  Pool *pool;
   pageload_Heap heap;
   pageload_Tracker tracker;
 } State;

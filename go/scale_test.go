@@ -76,7 +76,7 @@ func fillUp(t *testing.T, config Config, hardLimit int64) error {
 	return finishWithinLimit(tracker)
 }
 
-// A heap's cap leaves out the blocks' headers and the spare blocks, which the pool counts.
+// A heap's cap leaves out the blocks' headers, the spare blocks and the rounding to pages, which the pool counts.
 func finishWithinLimit(tracker *Tracker) error {
 	if held := int64(tracker.state.pool.held); held > tracker.config.MemoryLimit {
 		return fmt.Errorf("its pool holds %d bytes", held)

@@ -69,20 +69,24 @@ func New(config Config, now time.Time) (*Tracker, error) {
 		return nil, configError((*C.pageload_ConfigError)(unsafe.Pointer(&result.anon0)))
 	}
 	t.state.tracker = *(*C.pageload_Tracker)(unsafe.Pointer(&result.anon0))
-	// The names' blocks are kept until the end, so they shouldn't each have one of the pool's shelves.
-	C.pageload_pool_free_spares(&t.state.pool)
 	return t, nil
 }
 
 // newState returns nil if the machine is out of memory.
 func newState(memoryLimit int64) *C.State {
-	state := (*C.State)(C.calloc(1, C.sizeof_State))
-	if state != nil {
-		state.pool.limit = C.size_t(memoryLimit)
-		state.heap.context = unsafe.Pointer(&state.pool)
-		state.heap.allocate = (*[0]byte)(C.pageload_pool_allocate)
-		state.heap.release = (*[0]byte)(C.pageload_pool_release)
+	pool := C.pageload_pool_new(C.size_t(memoryLimit))
+	if pool == nil {
+		return nil
 	}
+	state := (*C.State)(C.pageload_pool_allocate(unsafe.Pointer(pool), C.sizeof_State))
+	if state == nil {
+		C.pageload_pool_free(pool)
+		return nil
+	}
+	*state = C.State{pool: pool}
+	state.heap.context = unsafe.Pointer(pool)
+	state.heap.allocate = (*[0]byte)(C.pageload_pool_allocate)
+	state.heap.release = (*[0]byte)(C.pageload_pool_release)
 	return state
 }
 
@@ -96,8 +100,7 @@ func (t *Tracker) Close() {
 func (t *Tracker) free() {
 	if t.state != nil {
 		C.pageload_free_heap(&t.state.heap)
-		C.pageload_pool_free_spares(&t.state.pool)
-		C.free(unsafe.Pointer(t.state))
+		C.pageload_pool_free(t.state.pool)
 		t.state = nil
 	}
 }
