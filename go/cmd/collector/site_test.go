@@ -3,6 +3,7 @@ package main
 // This runs collectors as real processes, each of which is this test program with a collector's flags.
 
 import (
+	"context"
 	"fmt"
 	"io"
 	"net"
@@ -29,7 +30,15 @@ type process struct {
 	url, print string // It prints and logs to the file named by print.
 }
 
+// startProcess starts a collector with windows of one second, and waits for its first report.
 func startProcess(t *testing.T, flags ...string) *process {
+	p := newProcess(t, append(flags, "-window", "1s", "-step", "1s")...)
+	p.start()
+	p.waitFor("Z to ")
+	return p
+}
+
+func newProcess(t *testing.T, flags ...string) *process {
 	listener, err := net.Listen("tcp", "127.0.0.1:0")
 	if err != nil {
 		t.Fatal(err)
@@ -40,17 +49,38 @@ func startProcess(t *testing.T, flags ...string) *process {
 	if err != nil {
 		t.Fatal(err)
 	}
-	defer out.Close()
+	t.Cleanup(func() { out.Close() })
 
-	command := exec.CommandContext(t.Context(), os.Args[0], append(flags, "-listen", address, "-window", "1s", "-step", "1s")...)
+	ctx, kill := context.WithTimeout(t.Context(), 2*time.Minute)
+	t.Cleanup(kill)
+	command := exec.CommandContext(ctx, os.Args[0], append([]string{"-listen", address}, flags...)...)
 	command.Env, command.Stdout, command.Stderr = append(os.Environ(), "BE_A_COLLECTOR=1"), out, out
-	if err := command.Start(); err != nil {
-		t.Fatal(err)
+	return &process{t, command, "http://" + address, out.Name()}
+}
+
+// start returns once the collector answers.
+func (p *process) start() {
+	p.Helper()
+	if err := p.command.Start(); err != nil {
+		p.Fatal(err)
 	}
-	t.Cleanup(func() { command.Wait() })
-	p := &process{t, command, "http://" + address, out.Name()}
-	p.waitFor("Z to ")
-	return p
+	p.Cleanup(func() { p.command.Wait() })
+	for start := time.Now(); ; time.Sleep(20 * time.Millisecond) {
+		if _, err := p.post("[]"); err == nil {
+			return
+		} else if time.Since(start) > 30*time.Second {
+			p.Fatalf("got %v and\n%s", err, p.printed())
+		}
+	}
+}
+
+func (p *process) printed() string {
+	p.Helper()
+	text, err := os.ReadFile(p.print)
+	if err != nil {
+		p.Fatal(err)
+	}
+	return string(text)
 }
 
 func (p *process) waitFor(text string) {
@@ -69,14 +99,19 @@ func (p *process) waitFor(text string) {
 func (p *process) postLoad(at time.Time) {
 	p.Helper()
 	body := fmt.Sprintf(`[{"region": "eu", "took": "1s", "at": %q}]`, at.Format(time.RFC3339))
-	response, err := http.Post(p.url+"/loads", "application/json", strings.NewReader(body))
-	if err != nil {
-		p.Fatal(err)
-	}
-	defer response.Body.Close()
-	if reply, err := io.ReadAll(response.Body); string(reply) != "accepted 1 of 1\n" {
+	if reply, err := p.post(body); reply != "accepted 1 of 1\n" {
 		p.Fatalf("got %q and %v", reply, err)
 	}
+}
+
+func (p *process) post(body string) (string, error) {
+	response, err := http.Post(p.url+"/loads", "application/json", strings.NewReader(body))
+	if err != nil {
+		return "", err
+	}
+	defer response.Body.Close()
+	reply, err := io.ReadAll(response.Body)
+	return string(reply), err
 }
 
 func (p *process) stop() {

@@ -1,0 +1,99 @@
+package main
+
+// These tests end a real sender in each way that it can be, and count what its receiver got.
+
+import (
+	"os"
+	"regexp"
+	"strconv"
+	"strings"
+	"testing"
+	"time"
+)
+
+// newPair starts a receiver, and returns a sender that has yet to start.
+func newPair(t *testing.T) (sender, receiver *process) {
+	receiver = newProcess(t, "-window", "5s", "-step", "5s", "-sources", "a")
+	receiver.start()
+	return newProcess(t, "-window", "5s", "-step", "5s", "-name", "a", "-send-to", receiver.url), receiver
+}
+
+func fullDisk(t *testing.T) *os.File {
+	file, err := os.OpenFile("/dev/full", os.O_WRONLY, 0)
+	if err != nil {
+		t.Skip(err)
+	}
+	t.Cleanup(func() { file.Close() })
+	return file
+}
+
+func closedPipe(t *testing.T) *os.File {
+	reader, writer, err := os.Pipe()
+	if err != nil {
+		t.Fatal(err)
+	}
+	reader.Close()
+	t.Cleanup(func() { writer.Close() })
+	return writer
+}
+
+// postUntilItStops returns how many loads were accepted.
+func (p *process) postUntilItStops() (accepted int) {
+	for ; ; time.Sleep(10 * time.Millisecond) {
+		if reply, err := p.post(`[{"region": "eu", "took": "1s"}]`); err != nil {
+			return accepted
+		} else if reply == "accepted 1 of 1\n" {
+			accepted++
+		}
+	}
+}
+
+func (p *process) expectExit(status int) {
+	p.Helper()
+	if err := p.command.Wait(); p.command.ProcessState.ExitCode() != status {
+		p.Errorf("want status %d, and got %v and\n%s", status, err, p.printed())
+	}
+}
+
+// expectLoads adds up the windows that were printed.
+func (p *process) expectLoads(want int) {
+	p.Helper()
+	total := 0
+	for _, match := range regexp.MustCompile(`overall +loads (\d+)`).FindAllStringSubmatch(p.printed(), -1) {
+		loads, _ := strconv.Atoi(match[1])
+		total += loads
+	}
+	if total != want {
+		p.Errorf("want %d loads, and got %d in\n%s", want, total, p.printed())
+	}
+}
+
+func TestASenderThatCannotPrintHandsOverItsLoads(t *testing.T) {
+	t.Parallel()
+	for name, c := range map[string]struct {
+		output func(*testing.T) *os.File
+		log    string // If this is empty, its log goes to that output too.
+	}{
+		"full disk":            {fullDisk, "no space left on device"},
+		"full disk, and log":   {fullDisk, ""},
+		"closed pipe":          {closedPipe, "broken pipe"},
+		"closed pipe, and log": {closedPipe, ""},
+	} {
+		t.Run(name, func(t *testing.T) {
+			t.Parallel()
+			a, receiver := newPair(t)
+			a.command.Stdout = c.output(t)
+			if c.log == "" {
+				a.command.Stderr = a.command.Stdout
+			}
+			a.start()
+			accepted := a.postUntilItStops()
+			a.expectExit(1)
+			receiver.stop()
+			receiver.expectLoads(accepted)
+			if !strings.Contains(a.printed(), c.log) {
+				t.Errorf("want %q, and got %q", c.log, a.printed())
+			}
+		})
+	}
+}
