@@ -16,6 +16,7 @@ None.
 10. A receiver that's slow or down never holds up a sending collector's loads or reports.
 11. No parcel is refused as a repeat of another run's.
 12. A parcel that doesn't fit in its source's share of the memory is refused as "no room". Each source has the places that README.md guarantees it, and that room doesn't come out of the histograms.
+13. A sending collector that's told to stop or can't print still tries to hand over every load that it accepted, even if it can't write its log.
 
 ## Other rules
 - "Too few" means that less than one measurement's worth lies beyond the percentile. So p50 needs 2, p99 (and p1) needs 100, and p99.9 needs 1,000.
@@ -26,6 +27,7 @@ None.
 - The clock never moves back, even after a forward jump that was a mistake.
 - A window may be listed twice, and is then reported twice.
 - While the collector's output is blocked, it waits, and so does its clock.
+- A collector that has failed to print still tries to print its remaining reports. It logs the first failure as it exits.
 - The collector ignores a JSON field that it doesn't know.
 - Timestamps count in whole seconds, rounded down. Load times are kept to the nanosecond.
 - Windows end on multiples of their step in Unix time, and close `MaxLateness` after they end.

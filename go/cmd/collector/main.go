@@ -3,6 +3,8 @@
 package main
 
 import (
+	"bytes"
+	"cmp"
 	"context"
 	"errors"
 	"flag"
@@ -32,6 +34,9 @@ const (
 )
 
 func main() {
+	// Printing or logging to a closed pipe is then an error, and doesn't end the process on the spot.
+	signal.Ignore(syscall.SIGPIPE)
+
 	address := flag.String("listen", "127.0.0.1:8080", "the address to listen on")
 	regions := flag.String("regions", "eu,us,asia", "the regions, separated by commas")
 	length := flag.Duration("window", time.Minute, "how much time each report covers")
@@ -76,6 +81,7 @@ func main() {
 	ctx, stop := signal.NotifyContext(context.Background(), os.Interrupt, syscall.SIGTERM)
 	defer stop()
 	err = run(ctx, config, listener, os.Stdout)
+	// This comes before the failure is logged, since the log may be blocked.
 	finishSending()
 	if err != nil {
 		log.Fatal(err)
@@ -87,7 +93,8 @@ func wasGiven(name string) (found bool) {
 	return found
 }
 
-// run collects until ctx ends, and then prints the windows that were still open.
+// run collects until ctx ends or something fails. Either way, it then waits for the requests in progress,
+// and finishes the tracker, which sends its last loads.
 func run(ctx context.Context, config pageload.Config, listener net.Listener, out io.Writer) error {
 	tracker, err := pageload.New(config, time.Now())
 	if err != nil {
@@ -95,16 +102,21 @@ func run(ctx context.Context, config pageload.Config, listener net.Listener, out
 	}
 	defer tracker.Close()
 
+	ctx, stop := context.WithCancel(ctx)
+	defer stop()
 	server := &http.Server{Handler: routes(tracker), ReadTimeout: readTimeout}
 	defer server.Close()
 	ended := make(chan error, 1)
 	go func() { ended <- serve(ctx, server, listener) }()
 
-	show := func(reports []pageload.Report, err error) error {
+	var failure error
+	show := func(reports []pageload.Report, err error) {
 		for _, report := range reports {
-			err = errors.Join(err, printReport(out, report, config.Regions))
+			err = cmp.Or(err, printReport(out, report, config.Regions))
 		}
-		return err
+		if failure = cmp.Or(failure, err); failure != nil {
+			stop()
+		}
 	}
 
 	// The clock has to move for as long as loads can arrive, or they'd be refused as ahead of it.
@@ -112,11 +124,10 @@ func run(ctx context.Context, config pageload.Config, listener net.Listener, out
 	for {
 		select {
 		case <-ticks:
-			if err := show(tracker.Advance(time.Now())); err != nil {
-				return err
-			}
+			show(tracker.Advance(time.Now()))
 		case err := <-ended:
-			return errors.Join(err, show(tracker.Finish()))
+			show(tracker.Finish())
+			return errors.Join(failure, err)
 		}
 	}
 }
@@ -135,8 +146,10 @@ func serve(ctx context.Context, server *http.Server, listener net.Listener) erro
 	}
 }
 
+// printReport writes once, so that there's just one error to look at.
 func printReport(out io.Writer, report pageload.Report, regions []string) error {
-	table := tabwriter.NewWriter(out, 0, 0, 2, ' ', 0)
+	var text bytes.Buffer
+	table := tabwriter.NewWriter(&text, 0, 0, 2, ' ', 0)
 	fmt.Fprint(table, report.Start.Format(time.RFC3339), " to ", report.End.Format(time.RFC3339))
 	if report.Partial {
 		fmt.Fprint(table, " (partial)")
@@ -150,7 +163,9 @@ func printReport(out io.Writer, report pageload.Report, regions []string) error 
 	for _, region := range regions {
 		printSummary(table, region, report.Regions[region])
 	}
-	return table.Flush()
+	table.Flush()
+	_, err := text.WriteTo(out)
+	return err
 }
 
 func printSummary(table io.Writer, name string, summary pageload.Summary) {
