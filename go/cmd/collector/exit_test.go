@@ -3,10 +3,13 @@ package main
 // These tests end a real sender in each way that it can be, and count what its receiver got.
 
 import (
+	"fmt"
 	"os"
+	"os/exec"
 	"regexp"
 	"strconv"
 	"strings"
+	"syscall"
 	"testing"
 	"time"
 )
@@ -37,10 +40,20 @@ func closedPipe(t *testing.T) *os.File {
 	return writer
 }
 
+const oneLoad = `{"region": "eu", "took": "1s"}`
+
+func (p *process) postLoads(count int) {
+	p.Helper()
+	reply, err := p.post("[" + strings.Repeat(oneLoad+",", count-1) + oneLoad + "]")
+	if reply != fmt.Sprintf("accepted %d of %d\n", count, count) {
+		p.Fatalf("got %q and %v", reply, err)
+	}
+}
+
 // postUntilItStops returns how many loads were accepted.
 func (p *process) postUntilItStops() (accepted int) {
 	for ; ; time.Sleep(10 * time.Millisecond) {
-		if reply, err := p.post(`[{"region": "eu", "took": "1s"}]`); err != nil {
+		if reply, err := p.post("[" + oneLoad + "]"); err != nil {
 			return accepted
 		} else if reply == "accepted 1 of 1\n" {
 			accepted++
@@ -96,4 +109,34 @@ func TestASenderThatCannotPrintHandsOverItsLoads(t *testing.T) {
 			}
 		})
 	}
+}
+
+func TestAHangupFinishesACollector(t *testing.T) {
+	t.Parallel()
+	a, receiver := newPair(t)
+	a.start()
+	a.postLoads(100)
+	a.command.Process.Signal(syscall.SIGHUP)
+	a.expectExit(0)
+	a.expectLoads(100)
+	receiver.stop()
+	receiver.expectLoads(100)
+}
+
+func TestACollectorUnderNohupIgnoresAHangup(t *testing.T) {
+	t.Parallel()
+	nohup, err := exec.LookPath("nohup")
+	if err != nil {
+		t.Skip(err)
+	}
+	a, receiver := newPair(t)
+	a.command.Path, a.command.Args = nohup, append([]string{nohup}, a.command.Args...)
+	a.start()
+	a.command.Process.Signal(syscall.SIGHUP)
+	time.Sleep(2 * time.Second)
+	a.postLoads(1)
+	a.command.Process.Signal(syscall.SIGTERM)
+	a.expectExit(0)
+	receiver.stop()
+	receiver.expectLoads(1)
 }

@@ -10,8 +10,10 @@ import (
 	"net/http"
 	"os"
 	"os/exec"
+	"os/signal"
 	"path/filepath"
 	"strings"
+	"syscall"
 	"testing"
 	"time"
 )
@@ -20,6 +22,10 @@ func TestMain(m *testing.M) {
 	if os.Getenv("BE_A_COLLECTOR") != "" {
 		main()
 		return
+	}
+	// If these tests are run under nohup, the collectors mustn't inherit that.
+	if signal.Ignored(syscall.SIGHUP) {
+		signal.Notify(make(chan os.Signal, 1), syscall.SIGHUP)
 	}
 	m.Run()
 }
