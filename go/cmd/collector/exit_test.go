@@ -3,7 +3,10 @@ package main
 // These tests end a real sender in each way that it can be, and count what its receiver got.
 
 import (
+	"bufio"
 	"fmt"
+	"net"
+	"net/http"
 	"os"
 	"os/exec"
 	"regexp"
@@ -139,4 +142,50 @@ func TestACollectorUnderNohupIgnoresAHangup(t *testing.T) {
 	a.expectExit(0)
 	receiver.stop()
 	receiver.expectLoads(1)
+}
+
+// A terminal that closes takes the output with it, and can send its signal twice. So this sends a second
+// signal while the sender waits for a request.
+func TestNoSignalToStopLosesALoad(t *testing.T) {
+	t.Parallel()
+	signals := []os.Signal{os.Interrupt, syscall.SIGTERM, syscall.SIGHUP}
+	for _, first := range signals {
+		for _, second := range signals {
+			for _, canPrint := range []bool{true, false} {
+				t.Run(fmt.Sprint(first, ", ", second, ", can print ", canPrint), func(t *testing.T) {
+					t.Parallel()
+					a, receiver := newPair(t)
+					status := 0
+					if !canPrint {
+						a.command.Stdout, a.command.Stderr, status = closedPipe(t), closedPipe(t), 1
+					}
+					a.start()
+					a.postLoads(2)
+					finishRequest := a.beginRequest()
+					a.command.Process.Signal(first)
+					time.Sleep(50 * time.Millisecond)
+					a.command.Process.Signal(second)
+					finishRequest()
+					a.expectExit(status)
+					receiver.stop()
+					receiver.expectLoads(3)
+				})
+			}
+		}
+	}
+}
+
+// beginRequest returns once the collector is waiting for the request's load, which finish then sends.
+func (p *process) beginRequest() (finish func()) {
+	client, err := net.Dial("tcp", strings.TrimPrefix(p.url, "http://"))
+	if err != nil {
+		p.Fatal(err)
+	}
+	p.Cleanup(func() { client.Close() })
+	const body = "[" + oneLoad + "]"
+	fmt.Fprintf(client, "POST /loads HTTP/1.1\r\nHost: a\r\nExpect: 100-continue\r\nContent-Length: %d\r\n\r\n", len(body))
+	if _, err := http.ReadResponse(bufio.NewReader(client), nil); err != nil {
+		p.Fatal(err)
+	}
+	return func() { fmt.Fprint(client, body) }
 }
