@@ -16,7 +16,7 @@ None.
 10. A receiver that's slow or down never holds up a sending collector's loads or reports.
 11. No parcel is refused as a repeat of another run's.
 12. A parcel that doesn't fit in its source's share of the memory is refused as "no room". Each source has the places that README.md guarantees it, and that room doesn't come out of the histograms.
-13. A sending collector that's told to stop or can't print still tries to hand over every load that it accepted, even if it can't write its log.
+13. A sending collector that's told to stop, is hung up on or can't print still tries to hand over every load that it accepted, even if it can't write its log.
 
 ## Other rules
 - "Too few" means that less than one measurement's worth lies beyond the percentile. So p50 needs 2, p99 (and p1) needs 100, and p99.9 needs 1,000.

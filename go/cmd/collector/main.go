@@ -73,19 +73,28 @@ func main() {
 		}
 		config.Name, config.Send, finishSending = *name, courier.send, courier.finish
 	}
+
+	ctx, stop := signal.NotifyContext(context.Background(), stopSignals()...)
+	defer stop()
 	listener, err := net.Listen("tcp", *address)
 	if err != nil {
 		log.Fatal(err)
 	}
-
-	ctx, stop := signal.NotifyContext(context.Background(), os.Interrupt, syscall.SIGTERM)
-	defer stop()
 	err = run(ctx, config, listener, os.Stdout)
 	// This comes before the failure is logged, since the log may be blocked.
 	finishSending()
 	if err != nil {
 		log.Fatal(err)
 	}
+}
+
+func stopSignals() []os.Signal {
+	signals := []os.Signal{os.Interrupt, syscall.SIGTERM}
+	// Asking for a hangup would undo nohup.
+	if !signal.Ignored(syscall.SIGHUP) {
+		signals = append(signals, syscall.SIGHUP)
+	}
+	return signals
 }
 
 func wasGiven(name string) (found bool) {
