@@ -1,7 +1,10 @@
 package main
 
 import (
+	"math/rand/v2"
 	"net"
+	"slices"
+	"strconv"
 	"strings"
 	"testing"
 )
@@ -35,4 +38,33 @@ func TestAStrayWordIsRefused(t *testing.T) {
 	p.postLoads(1)
 	p.stop()
 	p.expectLoads(1)
+}
+
+// This takes some good options in any order and spelling, and puts in a part that couldn't take effect.
+func TestNoPartOfACommandLineIsIgnored(t *testing.T) {
+	options := []struct{ name, value, other string }{
+		{"regions", "eu,us", "asia"}, {"window", "20s", "40s"}, {"step", "5s", "10s"}, {"lateness", "1s", "2s"},
+		{"memory", "5000000", "6000000"}, {"sources", "a", "b"}, {"name", "a", "b"}, {"send-to", "http://a", "http://b"},
+	}
+	for seed := range uint64(60) {
+		random := rand.New(rand.NewPCG(seed, 13))
+		spell := func(name, value string) []string {
+			return [][]string{{"-" + name, value}, {"--" + name, value}, {"-" + name + "=" + value}}[random.IntN(3)]
+		}
+		var parts [][]string
+		chosen := random.Perm(len(options))[:1+random.IntN(len(options))]
+		for _, i := range chosen {
+			parts = append(parts, spell(options[i].name, options[i].value))
+		}
+
+		at := random.IntN(len(parts) + 1)
+		if seed%3 == 0 {
+			again := options[chosen[0]]
+			expectRefusal(t, "-"+again.name, slices.Concat(slices.Insert(parts, at, spell(again.name, again.other))...)...)
+		} else {
+			word := []string{"us", "", " ", "-", "name=a", "–name"}[random.IntN(6)]
+			stray := [][]string{{word}, {word, "later"}, {word, "-unknown"}, {"--", word}}[random.IntN(4)]
+			expectRefusal(t, strconv.Quote(word), slices.Concat(slices.Insert(parts, at, stray)...)...)
+		}
+	}
 }
