@@ -1,7 +1,7 @@
 # Notes
 
 ## Open questions about the spec
-None.
+- **May a later option override an earlier one?** The ticket on stray words doesn't say, but `-sources a -sources b` would ignore a, against rule 14. So an option that's given two different values is refused, like a stray word. A script that overrides its own defaults that way has to change.
 
 ## Rules that must always hold
 1. The true percentile of the accepted measurements lies within the reported range, however long the loads that timed out would really have taken.
@@ -17,6 +17,7 @@ None.
 11. No parcel is refused as a repeat of another run's.
 12. A parcel that doesn't fit in its source's share of the memory is refused as "no room". Each source has the places that README.md guarantees it, and that room doesn't come out of the histograms.
 13. A sending collector that's told to stop, is hung up on or can't print still tries to hand over every load that it accepted, even if it can't write its log.
+14. The collector never starts with part of its command line ignored.
 
 ## Other rules
 - "Too few" means that less than one measurement's worth lies beyond the percentile. So p50 needs 2, p99 (and p1) needs 100, and p99.9 needs 1,000.
@@ -44,4 +45,5 @@ None.
 - In Go, a run's start is rounded up to a microsecond, but never into the next second.
 - Settings are refused if they have an empty or repeated source, or both a name and sources. In Go, `Name` and `Send` have to be set together.
 - A sending collector tries a parcel for 30 seconds, and for no more than 5 once it has finished. A refusal is final, and is logged, as is each parcel that's given up on. But one that's too early or finds no room is tried again, and is only logged if it's given up on. A try lasts up to 10 seconds, and one whose reply was lost is followed by a refusal as a repeat.
+- The collector refuses a word that's neither an option nor an option's value, before it listens. It names the first on standard error, and exits with status 2. A `--` ends the options, so any word after it is refused.
 - The collector's lateness is 5 seconds, or 40 if it has sources, unless it's told otherwise.

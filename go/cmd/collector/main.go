@@ -47,6 +47,11 @@ func main() {
 	name := flag.String("name", "", "this collector's name, if it sends to another")
 	sendTo := flag.String("send-to", "", "the URL of the collector to send to, such as http://127.0.0.1:8080")
 	flag.Parse()
+	if err := checkNothingWasIgnored(); err != nil {
+		fmt.Fprintln(os.Stderr, err)
+		flag.Usage()
+		os.Exit(2)
+	}
 
 	config := pageload.Config{
 		Regions:     strings.Split(*regions, ","),
@@ -86,6 +91,27 @@ func main() {
 	if err != nil {
 		log.Fatal(err)
 	}
+}
+
+// flag.Parse stops at the first word that isn't an option, and keeps only the last value of each option.
+func checkNothingWasIgnored() error {
+	if flag.NArg() > 0 {
+		return fmt.Errorf("%q is neither an option nor an option's value", flag.Arg(0))
+	}
+
+	again := flag.NewFlagSet("", flag.ContinueOnError)
+	again.SetOutput(io.Discard)
+	given := map[string]string{}
+	flag.VisitAll(func(option *flag.Flag) {
+		again.Func(option.Name, "", func(value string) error {
+			if earlier, isRepeat := given[option.Name]; isRepeat && earlier != value {
+				return fmt.Errorf("it was already given as %q", earlier)
+			}
+			given[option.Name] = value
+			return nil
+		})
+	})
+	return again.Parse(os.Args[1:])
 }
 
 func stopSignals() []os.Signal {

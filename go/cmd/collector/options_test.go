@@ -40,6 +40,12 @@ func TestAStrayWordIsRefused(t *testing.T) {
 	p.expectLoads(1)
 }
 
+func TestAnOptionMayBeRepeatedWithTheSameValue(t *testing.T) {
+	p := newProcess(t, "-regions", "eu", "-regions=eu")
+	p.start()
+	p.stop()
+}
+
 // This takes some good options in any order and spelling, and puts in a part that couldn't take effect.
 func TestNoPartOfACommandLineIsIgnored(t *testing.T) {
 	options := []struct{ name, value, other string }{
