@@ -5,5 +5,10 @@ set -e
 stet build pageload.stet --lib c -o go/lib
 cd go
 go vet ./...
-go test -race -count=1 ./...
-go test -count=1 ./footprint
+
+# These run side by side, since the collector's tests mostly wait.
+go test -count=1 ./footprint & footprint=$!
+status=0
+go test -race -count=1 ./... || status=$?
+wait $footprint
+exit $status
