@@ -1,8 +1,5 @@
 # Notes
 
-## Open questions about the spec
-- **May a later option override an earlier one?** The ticket on stray words doesn't say, but `-sources a -sources b` would ignore a, against rule 14. So an option that's given two different values is refused, like a stray word. A script that overrides its own defaults that way has to change.
-
 ## Rules that must always hold
 1. The true percentile of the accepted measurements lies within the reported range, however long the loads that timed out would really have taken.
 2. A range is no wider than its stated error, unless timeouts widen it. A timeout counts as lasting at least its cutoff.
@@ -34,7 +31,7 @@
 - Windows end on multiples of their step in Unix time, and close `MaxLateness` after they end.
 - An empty window is reported too. Empty ones in a row that close in one call share a report, whose `WindowCount` says how many there were.
 - A report is marked partial if its window began before the tracker did, was closed early by `Finish`, or has a missing source. One that stands for several empty windows is partial if any of them is, and names a source if any of them would.
-- `Finish` stops once every accepted measurement has been in one report of each window. It doesn't slide the windows on until they're empty.
+- For each `Window`, `Finish` reports every window that ends by the clock, even empty ones, and goes on until every accepted load has been in a report.
 - A clock outside the years 1970 to 9999 is refused.
 - A request to the collector has 10 seconds to arrive. When it's told to stop, it waits up to 12 for those in progress, and counts their loads.
 - A sender's parcels start `MaxLateness` before it did. Quiet seconds that close in one call share a parcel, but those that began before the sender don't share with the rest.
@@ -46,4 +43,5 @@
 - Settings are refused if they have an empty or repeated source, or both a name and sources. In Go, `Name` and `Send` have to be set together.
 - A sending collector tries a parcel for 30 seconds, and for no more than 5 once it has finished. A refusal is final, and is logged, as is each parcel that's given up on. But one that's too early or finds no room is tried again, and is only logged if it's given up on. A try lasts up to 10 seconds, and one whose reply was lost is followed by a refusal as a repeat.
 - The collector refuses a word that's neither an option nor an option's value, before it listens. It names the first on standard error, and exits with status 2. A `--` ends the options, so any word after it is refused.
+- The collector refuses an option that's given two different values, as it does a stray word.
 - The collector's lateness is 5 seconds, or 40 if it has sources, unless it's told otherwise.
