@@ -51,17 +51,10 @@ func forgeRegion(name string, buckets int, loads int64) []byte {
 	return region
 }
 
-func startCapped(t *testing.T, config Config) *Tracker {
-	config.MemoryLimit = smallestLimit(t, config)
-	tracker := startAtNoon(t, config)
-	setSize(&tracker.state.heap.limit, config.MemoryLimit)
-	return tracker
-}
-
 func TestForgedCountsCannotOverflowAWindow(t *testing.T) {
 	config := receiverConfig()
 	config.Windows, config.MaxLead = []Window{{time.Second, time.Second}, {16 * time.Second, 4 * time.Second}}, time.Minute
-	s := &site{T: t, receiver: startCapped(t, config)}
+	s := &site{T: t, receiver: startCapped(t, withSmallestLimit(t, config))}
 	const most = 1 << 62 / (16 * 2)
 	for second := range 60 {
 		for _, source := range config.Sources {
@@ -84,7 +77,7 @@ func TestForgedCountsCannotOverflowAWindow(t *testing.T) {
 func TestForgedRunsCannotOverflowAWindowTogether(t *testing.T) {
 	config := receiverConfig()
 	config.Windows, config.MaxLead = []Window{{16 * time.Second, 16 * time.Second}}, time.Minute
-	s := &site{T: t, receiver: startCapped(t, config)}
+	s := &site{T: t, receiver: startCapped(t, withSmallestLimit(t, config))}
 	const most = 1 << 62 / (16 * 2)
 	for second := range 16 {
 		at := noonPlus(second)
@@ -102,7 +95,7 @@ func TestForgedRunsCannotOverflowAWindowTogether(t *testing.T) {
 }
 
 func TestForgedBytesNeverCloseTheReceiver(t *testing.T) {
-	receiver := startCapped(t, receiverConfig())
+	receiver := startCapped(t, withSmallestLimit(t, receiverConfig()))
 	random := rand.New(rand.NewPCG(8, 8))
 	seen := map[error]bool{}
 	for round := range 50_000 {
@@ -128,13 +121,13 @@ func TestForgedBytesNeverCloseTheReceiver(t *testing.T) {
 // grown checks settings in which one thing that a sender or a receiver is charged for is large.
 func grown(t *testing.T, check func(*testing.T, Config)) {
 	for name, grow := range map[string]func(*Config, int){
-		"regions":      func(c *Config, n int) { c.Regions = newsroom(n, 0).Regions },
+		"regions":      func(c *Config, n int) { c.Regions = numbered("region", n) },
 		"region names": func(c *Config, n int) { c.Regions[0] = strings.Repeat("r", 1000*n) },
-		"sources":      func(c *Config, n int) { c.Sources = newsroom(n, 0).Regions },
+		"sources":      func(c *Config, n int) { c.Sources = numbered("source", n) },
 		"source names": func(c *Config, n int) { c.Sources[0] = strings.Repeat("s", 1000*n) },
 		"ahead":        func(c *Config, n int) { c.MaxLead = time.Duration(n) * time.Second },
 		"sources, and ahead": func(c *Config, n int) {
-			c.Sources, c.MaxLead = newsroom(100, 0).Regions, time.Duration(n)*time.Second
+			c.Sources, c.MaxLead = numbered("source", 100), time.Duration(n)*time.Second
 		},
 	} {
 		for _, n := range []int{1, 2, 3, 5, 17, 65, 257} {
@@ -160,7 +153,7 @@ func (s *site) fillWithRuns(source string, at time.Time, regions ...[]byte) int 
 // Every other second comes first, which leaves the most gaps to keep track of. Runs fill what's left.
 func TestAReceiverStaysWithinTheLimitAsEachSettingGrows(t *testing.T) {
 	grown(t, func(t *testing.T, config Config) {
-		s := &site{T: t, receiver: startCapped(t, config)}
+		s := &site{T: t, receiver: startCapped(t, withSmallestLimit(t, config))}
 		lead := int(inSeconds(config.MaxLead))
 		for second := range lead + 1 {
 			recordAll(t, s.receiver, 1, Measurement{Region: config.Regions[0], At: noonPlus(second)})
@@ -197,8 +190,7 @@ func TestNoParcelsTakeAReceiverPastItsLimit(t *testing.T) {
 				config.Sources = append(config.Sources, fmt.Sprint(i, padding))
 			}
 			config.MemoryLimit = smallestLimit(t, config) + int64(48*morePlaces*len(config.Sources))
-			s := &site{T: t, receiver: startAtNoon(t, config)}
-			setSize(&s.receiver.state.heap.limit, config.MemoryLimit)
+			s := &site{T: t, receiver: startCapped(t, config)}
 
 			for second := range open {
 				recordAll(t, s.receiver, 1, Measurement{Region: "eu", At: noonPlus(second)})
@@ -238,7 +230,7 @@ func (s *site) fillEverySource(random *rand.Rand, open int) {
 func TestASenderStaysWithinTheLimitAsEachSettingGrows(t *testing.T) {
 	grown(t, func(t *testing.T, config Config) {
 		config.Name, config.Send, config.Sources = config.Sources[0], func([]byte) {}, nil
-		sender := startCapped(t, config)
+		sender := startCapped(t, withSmallestLimit(t, config))
 		for _, region := range config.Regions {
 			for bit := range 64 {
 				recordAll(t, sender, 1, Measurement{Region: region, At: noon, LoadTime: math.MaxInt64 >> bit})
@@ -255,7 +247,7 @@ func TestASenderStaysWithinTheLimitAsEachSettingGrows(t *testing.T) {
 }
 
 func TestAReceiverForgetsTheGapsInClosedSeconds(t *testing.T) {
-	s := &site{T: t, receiver: startCapped(t, receiverConfig())}
+	s := &site{T: t, receiver: startCapped(t, withSmallestLimit(t, receiverConfig()))}
 	for second := 0; second < 40_000; second += 2 {
 		advance(t, s.receiver, noonPlus(second))
 		s.offer(nil, forge("a", noonPlus(second)))
@@ -266,8 +258,7 @@ func TestAReceiverForgetsTheGapsInClosedSeconds(t *testing.T) {
 func TestRunsAndHistogramsFitTheLimitTogether(t *testing.T) {
 	for _, limit := range []int64{40 << 10, 300 << 10, 1 << 20, 3 << 20} {
 		config := Config{Regions: []string{"eu"}, Windows: []Window{{2 * time.Second, 2 * time.Second}}, Sources: []string{"a"}, MemoryLimit: limit}
-		s := &site{T: t, receiver: startAtNoon(t, config)}
-		setSize(&s.receiver.state.heap.limit, limit)
+		s := &site{T: t, receiver: startCapped(t, config)}
 		for second := range 4 {
 			at := noonPlus(second)
 			advance(t, s.receiver, at)
@@ -284,7 +275,7 @@ func TestRunsAndHistogramsFitTheLimitTogether(t *testing.T) {
 }
 
 func TestASourceWithTooManyRunsOnlyLosesThoseThatDoNotFit(t *testing.T) {
-	s := &site{T: t, receiver: startCapped(t, receiverConfig())}
+	s := &site{T: t, receiver: startCapped(t, withSmallestLimit(t, receiverConfig()))}
 	load := forgeRegion("eu", 1, 1)
 	taken := s.fillWithRuns("a", noon, load)
 	for run := 1; run <= taken; run++ {
@@ -303,7 +294,7 @@ func TestASourceWithTooManyRunsOnlyLosesThoseThatDoNotFit(t *testing.T) {
 }
 
 func TestASenderMayRestartEverySecondInTheSmallestLimit(t *testing.T) {
-	r := restart{&site{T: t, receiver: startCapped(t, restartConfig())}}
+	r := restart{&site{T: t, receiver: startCapped(t, withSmallestLimit(t, oneSourceConfig()))}}
 	var reported int64
 	for second := range 1031 {
 		for _, report := range advance(t, r.receiver, noonPlus(second)) {

@@ -8,8 +8,6 @@ import (
 	"time"
 )
 
-func noonPlus(seconds int) time.Time { return noon.Add(time.Duration(seconds) * time.Second) }
-
 // A sender is a Tracker, along with the parcels that it has sent.
 type sender struct {
 	*Tracker
@@ -20,48 +18,8 @@ func startSender(t testing.TB, config Config, now time.Time) *sender {
 	t.Helper()
 	s := &sender{}
 	config.Send = func(parcel []byte) { s.parcels = append(s.parcels, parcel) }
-	var err error
-	if s.Tracker, err = New(config, now); err != nil {
-		t.Fatal(err)
-	}
-	t.Cleanup(s.Close)
+	s.Tracker = startAt(t, config, now)
 	return s
-}
-
-func senderConfig(name string) Config {
-	return Config{
-		Regions:     []string{"eu", "us"},
-		Windows:     []Window{{10 * time.Second, 10 * time.Second}},
-		Percentiles: []float64{50, 99},
-		MaxLateness: 2 * time.Second,
-		MaxLead:     10 * time.Second,
-		MemoryLimit: 1 << 30,
-		Name:        name,
-		Send:        func([]byte) {},
-	}
-}
-
-func receiverConfig() Config {
-	config := senderConfig("")
-	config.Send, config.Sources = nil, []string{"a", "b"}
-	config.Regions, config.MaxLateness = []string{"us", "eu"}, 20*time.Second
-	return config
-}
-
-func recordAll(t testing.TB, tracker *Tracker, count int, load Measurement) {
-	t.Helper()
-	if refusals, err := tracker.RecordAll(slices.Repeat([]Measurement{load}, count)); refusals != nil || err != nil {
-		t.Fatal(refusals, err)
-	}
-}
-
-func advance(t testing.TB, tracker *Tracker, now time.Time) []Report {
-	t.Helper()
-	reports, err := tracker.Advance(now)
-	if err != nil {
-		t.Fatal(err)
-	}
-	return reports
 }
 
 // A site has senders a and b, and their receiver, whose clock is at 12 seconds past noon.
@@ -227,9 +185,7 @@ func TestAQuietSenderIsNotMissing(t *testing.T) {
 
 func TestTheStatedErrorAllowsForASendersCombinedBuckets(t *testing.T) {
 	s := startSite(t)
-	config := senderConfig("a")
-	config.MemoryLimit = smallestLimit(t, config)
-	s.a = startSender(t, config, noon)
+	s.a = startSender(t, withSmallestLimit(t, senderConfig("a")), noon)
 	for i := range 10_000 {
 		recordAll(t, s.a.Tracker, 1, Measurement{Region: "eu", At: noonPlus(3), LoadTime: time.Duration(1+i) * time.Millisecond})
 	}

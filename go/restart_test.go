@@ -13,14 +13,8 @@ import (
 // A restart is a receiver whose clock is at 12 seconds past noon, and the runs of its one source.
 type restart struct{ *site }
 
-func restartConfig() Config {
-	config := receiverConfig()
-	config.Regions, config.Sources = []string{"eu"}, []string{"a"}
-	return config
-}
-
 func startRestart(t *testing.T) restart {
-	r := restart{&site{T: t, receiver: startAtNoon(t, restartConfig())}}
+	r := restart{&site{T: t, receiver: startAtNoon(t, oneSourceConfig())}}
 	advance(t, r.receiver, noonPlus(12))
 	return r
 }

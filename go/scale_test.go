@@ -11,17 +11,14 @@ import (
 )
 
 func newsroom(regions int, memoryLimit int64) Config {
-	config := Config{
+	return Config{
+		Regions:     numbered("region", regions),
 		Windows:     []Window{{time.Second, time.Second}, {time.Minute, 10 * time.Second}, {time.Hour, time.Hour}},
 		Percentiles: []float64{50, 99, 99.9},
 		MaxLateness: 5 * time.Second,
 		MaxLead:     2 * time.Second,
 		MemoryLimit: memoryLimit,
 	}
-	for i := range regions {
-		config.Regions = append(config.Regions, fmt.Sprint("region ", i))
-	}
-	return config
 }
 
 // traffic returns loads that mostly take about a second, with a long tail that's cut off at 30s.
@@ -39,25 +36,11 @@ func traffic(random *rand.Rand, regions []string, at time.Time, count int) []Mea
 	return batch
 }
 
-// setSize is generic because a test can't name C's types.
-func setSize[Size ~uint64](size *Size, bytes int64) { *size = Size(bytes) }
-
-func smallestLimit(t *testing.T, config Config) (limit int64) {
-	config.MemoryLimit = 0
-	_, refusal := New(config, noon)
-	const format = "pageload: these settings need a memory limit of at least %d"
-	if _, err := fmt.Sscanf(refusal.Error(), format, &limit); err != nil {
-		t.Fatal(refusal)
-	}
-	return limit
-}
-
-// fillUp keeps every open second and every step of a window busy with times of all sizes, in a heap
-// that stops any call that would take it past hardLimit.
-func fillUp(t *testing.T, config Config, hardLimit int64) error {
-	tracker := startAtNoon(t, config)
+// fillUp keeps every open second and every step of a window busy with times of all sizes, and then
+// ends the tracker.
+func fillUp(t *testing.T, tracker *Tracker) error {
 	defer tracker.Close()
-	setSize(&tracker.state.heap.limit, hardLimit)
+	config := tracker.config
 	random := rand.New(rand.NewPCG(1, 1))
 	for second := range 300 {
 		now := noon.Add(time.Duration(second) * time.Second)
@@ -72,17 +55,8 @@ func fillUp(t *testing.T, config Config, hardLimit int64) error {
 			return err
 		}
 	}
-	t.Logf("%d of %d bytes are in use", tracker.state.heap.size, hardLimit)
+	t.Logf("%d of %d bytes are in use", tracker.state.heap.size, tracker.state.heap.limit)
 	return finishWithinLimit(tracker)
-}
-
-// A heap's cap leaves out the blocks' headers, the spare blocks and the rounding to pages, which the pool counts.
-func finishWithinLimit(tracker *Tracker) error {
-	if held := int64(tracker.state.pool.held); held > tracker.config.MemoryLimit {
-		return fmt.Errorf("its pool holds %d bytes", held)
-	}
-	_, err := tracker.Finish()
-	return err
 }
 
 func TestMemoryStaysWithinTheLimit(t *testing.T) {
@@ -100,7 +74,7 @@ func TestMemoryStaysWithinTheLimit(t *testing.T) {
 	} {
 		smallest := smallestLimit(t, config)
 		for _, config.MemoryLimit = range []int64{smallest, smallest * 3 / 2, smallest * 7} {
-			if err := fillUp(t, config, config.MemoryLimit); err != nil {
+			if err := fillUp(t, startCapped(t, config)); err != nil {
 				t.Errorf("%s, in %d bytes: %v", name, config.MemoryLimit, err)
 			}
 		}
@@ -111,7 +85,7 @@ func TestMemoryStaysWithinTheLimit(t *testing.T) {
 // of them, and few buckets. A count just past a power of two leaves the most spare room in a list.
 func TestMemoryStaysWithinTheLimitAsEachSettingGrows(t *testing.T) {
 	for name, grow := range map[string]func(*Config, int){
-		"regions":     func(c *Config, n int) { c.Regions = newsroom(n, 0).Regions },
+		"regions":     func(c *Config, n int) { c.Regions = numbered("region", n) },
 		"windows":     func(c *Config, n int) { c.Windows = slices.Repeat(c.Windows, n) },
 		"steps":       func(c *Config, n int) { c.Windows[0].Length *= time.Duration(n) },
 		"late":        func(c *Config, n int) { c.MaxLateness = time.Duration(n) * time.Second },
@@ -132,9 +106,8 @@ func TestMemoryStaysWithinTheLimitAsEachSettingGrows(t *testing.T) {
 // fillEveryHistogram has every histogram that the settings allow exist at once, in a heap that's capped
 // at their limit. A histogram gets all of its room with its first load, so most need only one.
 func fillEveryHistogram(t *testing.T, config Config) error {
-	tracker := startAtNoon(t, config)
+	tracker := startCapped(t, config)
 	defer tracker.Close()
-	setSize(&tracker.state.heap.limit, config.MemoryLimit)
 
 	var batch []Measurement
 	now, length := noon, config.Windows[0].Length
@@ -163,7 +136,7 @@ func fillEveryHistogram(t *testing.T, config Config) error {
 
 // This also shows that the tests above would notice a tracker that went over its limit.
 func TestRunningOutOfMemoryClosesTheTrackerAndNotTheProgram(t *testing.T) {
-	if err := fillUp(t, newsroom(4, 1<<20), 1<<19); !errors.Is(err, ErrClosed) {
+	if err := fillUp(t, startCappedAt(t, newsroom(4, 1<<20), 1<<19)); !errors.Is(err, ErrClosed) {
 		t.Errorf("got %v", err)
 	}
 }

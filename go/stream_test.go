@@ -14,14 +14,9 @@ import (
 	"time"
 )
 
-// anySize returns a number below 2^bits, and is as likely to have few digits as many.
-func anySize(random *rand.Rand, bits int) int64 {
-	return random.Int64() >> (63 - random.IntN(bits+1))
-}
-
 func anyConfig(random *rand.Rand) Config {
 	config := Config{
-		Regions:     newsroom(1+int(anySize(random, 5)), 0).Regions,
+		Regions:     numbered("region", 1+int(anySize(random, 5))),
 		MaxLateness: time.Duration(anySize(random, 32)) * time.Second,
 		MaxLead:     time.Duration(anySize(random, 32)) * time.Second,
 	}
@@ -102,15 +97,9 @@ func startStreamAt(t *testing.T, config Config, hasPlenty bool, now time.Time, s
 		s.reportedTo[window] = roundDown(s.earliest(), window.Step)
 	}
 
-	var err error
-	if s.tracker, err = New(s.config, s.now); err != nil {
-		t.Fatal(err)
-	}
-	t.Cleanup(s.tracker.Close)
+	s.tracker = startAt(t, s.config, s.now)
 	return s
 }
-
-func inSeconds(duration time.Duration) int64 { return int64(duration / time.Second) }
 
 func roundDown(second int64, step time.Duration) int64 {
 	return second - (second%inSeconds(step)+inSeconds(step))%inSeconds(step)

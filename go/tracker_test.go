@@ -8,28 +8,6 @@ import (
 	"time"
 )
 
-var noon = time.Date(2027, 1, 8, 12, 0, 0, 0, time.UTC)
-
-func minutes() Config {
-	return Config{
-		Regions:     []string{"eu", "us"},
-		Windows:     []Window{{Length: time.Minute, Step: time.Minute}},
-		Percentiles: []float64{50, 99.9},
-		MaxLead:     2 * time.Second,
-		MemoryLimit: 1 << 20,
-	}
-}
-
-func startAtNoon(t testing.TB, config Config) *Tracker {
-	t.Helper()
-	tracker, err := New(config, noon)
-	if err != nil {
-		t.Fatal(err)
-	}
-	t.Cleanup(tracker.Close)
-	return tracker
-}
-
 func TestBadSettingsAreExplained(t *testing.T) {
 	for message, spoil := range map[string]func(*Config){
 		"no regions":           func(c *Config) { c.Regions = nil },
