@@ -124,7 +124,11 @@ func fillEveryHistogram(t *testing.T, config Config) error {
 		}
 		var tooEarly []Measurement
 		for _, refusal := range refusals {
-			tooEarly = append(tooEarly, batch[refusal.Index])
+			load := batch[refusal.Index]
+			if refusal.Reason != ErrTooEarly || !load.At.After(now.Add(config.MaxLead)) {
+				return fmt.Errorf("a load timed %v was refused at %v: %w", load.At, now, refusal.Reason)
+			}
+			tooEarly = append(tooEarly, load)
 		}
 		batch, now = tooEarly, now.Add(time.Second)
 		if _, err := tracker.Advance(now); err != nil {
