@@ -54,19 +54,19 @@ func forgeRegion(name string, buckets int, loads int64) []byte {
 func TestForgedCountsCannotOverflowAWindow(t *testing.T) {
 	config := receiverConfig()
 	config.Windows, config.MaxLead = []Window{{time.Second, time.Second}, {16 * time.Second, 4 * time.Second}}, time.Minute
-	s := &site{T: t, receiver: startCapped(t, withSmallestLimit(t, config))}
+	r := startCappedReceiver(t, withSmallestLimit(t, config))
 	const most = 1 << 62 / (16 * 2)
 	for second := range 60 {
 		for _, source := range config.Sources {
 			at := noonPlus(second)
-			s.offer(ErrDamaged, forge(source, at, forgeRegion("eu", 1, math.MaxInt64)),
+			r.offer(ErrDamaged, forge(source, at, forgeRegion("eu", 1, math.MaxInt64)),
 				forge(source, at, forgeRegion("eu", 2, most/2), forgeRegion("us", 1, 1)))
-			s.offer(nil, forge(source, at, forgeRegion("eu", 1, most)))
+			r.offer(nil, forge(source, at, forgeRegion("eu", 1, most)))
 		}
 	}
 
 	var largest int64
-	for _, report := range advance(t, s.receiver, noonPlus(100)) {
+	for _, report := range advance(t, r.Tracker, noonPlus(100)) {
 		largest = max(largest, report.Overall.Count)
 	}
 	if largest != 1<<62 {
@@ -77,25 +77,25 @@ func TestForgedCountsCannotOverflowAWindow(t *testing.T) {
 func TestForgedRunsCannotOverflowAWindowTogether(t *testing.T) {
 	config := receiverConfig()
 	config.Windows, config.MaxLead = []Window{{16 * time.Second, 16 * time.Second}}, time.Minute
-	s := &site{T: t, receiver: startCapped(t, withSmallestLimit(t, config))}
+	r := startCappedReceiver(t, withSmallestLimit(t, config))
 	const most = 1 << 62 / (16 * 2)
 	for second := range 16 {
 		at := noonPlus(second)
-		recordAll(t, s.receiver, 1, Measurement{Region: "eu", At: at})
-		s.offer(nil, forgeRun("a", 1, at, forgeRegion("eu", 1, most)), forgeRun("a", 2, at, forgeRegion("us", 1, most-1)))
-		s.offer(ErrNoRoom, forgeRun("a", 3, at, forgeRegion("eu", 1, most)), forgeRun("b", 3, at, forgeRegion("eu", 2, 1)))
-		s.offer(nil, forgeRun("a", 3, at, forgeRegion("eu", 1, 1)), forgeRun("b", 3, at))
-		s.offer(ErrRepeat, forgeRun("a", 3, at, forgeRegion("eu", 1, 1)))
+		recordAll(t, r.Tracker, 1, Measurement{Region: "eu", At: at})
+		r.offer(nil, forgeRun("a", 1, at, forgeRegion("eu", 1, most)), forgeRun("a", 2, at, forgeRegion("us", 1, most-1)))
+		r.offer(ErrNoRoom, forgeRun("a", 3, at, forgeRegion("eu", 1, most)), forgeRun("b", 3, at, forgeRegion("eu", 2, 1)))
+		r.offer(nil, forgeRun("a", 3, at, forgeRegion("eu", 1, 1)), forgeRun("b", 3, at))
+		r.offer(ErrRepeat, forgeRun("a", 3, at, forgeRegion("eu", 1, 1)))
 	}
 
-	reports := advance(t, s.receiver, noonPlus(36))
+	reports := advance(t, r.Tracker, noonPlus(36))
 	if count := reports[len(reports)-1].Overall.Count; count != 1<<62+16 {
 		t.Errorf("the window had %d loads", count)
 	}
 }
 
 func TestForgedBytesNeverCloseTheReceiver(t *testing.T) {
-	receiver := startCapped(t, withSmallestLimit(t, receiverConfig()))
+	r := startCappedReceiver(t, withSmallestLimit(t, receiverConfig()))
 	random := rand.New(rand.NewPCG(8, 8))
 	seen := map[error]bool{}
 	for round := range 50_000 {
@@ -106,14 +106,14 @@ func TestForgedBytesNeverCloseTheReceiver(t *testing.T) {
 			extreme := []int64{0, 1, -1, math.MinInt64, math.MaxInt64, 1 << 56, anySize(random, 63)}[random.IntN(7)]
 			copy(contents[random.IntN(len(contents)):], appendNumbers(nil, extreme)[:1+random.IntN(8)])
 		}
-		err := receiver.Receive(seal(contents))
+		err := r.Receive(seal(contents))
 		if errors.Is(err, ErrClosed) {
 			t.Fatalf("%x: %v", contents, err)
 		}
 		seen[err] = true
-		advance(t, receiver, now)
+		advance(t, r.Tracker, now)
 	}
-	if err := finishWithinLimit(receiver); err != nil || len(seen) != 7 {
+	if err := finishWithinLimit(r.Tracker); err != nil || len(seen) != 7 {
 		t.Errorf("got %v, after %v", err, seen)
 	}
 }
@@ -139,13 +139,13 @@ func grown(t *testing.T, check func(*testing.T, Config)) {
 }
 
 // fillWithRuns offers one second from new runs until there's no room, and returns how many were taken.
-func (s *site) fillWithRuns(source string, at time.Time, regions ...[]byte) int {
-	s.Helper()
+func (r receiver) fillWithRuns(source string, at time.Time, regions ...[]byte) int {
+	r.t.Helper()
 	for taken := 0; ; taken++ {
-		if err := s.receiver.Receive(forgeRun(source, 1+taken, at, regions...)); err == ErrNoRoom {
+		if err := r.Receive(forgeRun(source, 1+taken, at, regions...)); err == ErrNoRoom {
 			return taken
 		} else if err != nil {
-			s.Fatal(err)
+			r.t.Fatal(err)
 		}
 	}
 }
@@ -153,22 +153,22 @@ func (s *site) fillWithRuns(source string, at time.Time, regions ...[]byte) int 
 // Every other second comes first, which leaves the most gaps to keep track of. Runs fill what's left.
 func TestAReceiverStaysWithinTheLimitAsEachSettingGrows(t *testing.T) {
 	grown(t, func(t *testing.T, config Config) {
-		s := &site{T: t, receiver: startCapped(t, withSmallestLimit(t, config))}
+		r := startCappedReceiver(t, withSmallestLimit(t, config))
 		lead := int(inSeconds(config.MaxLead))
 		for second := range lead + 1 {
-			recordAll(t, s.receiver, 1, Measurement{Region: config.Regions[0], At: noonPlus(second)})
+			recordAll(t, r.Tracker, 1, Measurement{Region: config.Regions[0], At: noonPlus(second)})
 		}
 		for _, source := range config.Sources {
 			for second := 1; second <= lead; second += 2 {
-				s.offer(nil, forge(source, noonPlus(second)))
+				r.offer(nil, forge(source, noonPlus(second)))
 			}
 		}
-		s.offer(nil, forge(config.Sources[0], noon, forgeRegion(config.Regions[0], 20_000, 1)))
+		r.offer(nil, forge(config.Sources[0], noon, forgeRegion(config.Regions[0], 20_000, 1)))
 		for _, source := range config.Sources {
-			s.fillWithRuns(source, noon)
+			r.fillWithRuns(source, noon)
 		}
-		advance(t, s.receiver, noonPlus(1))
-		if err := finishWithinLimit(s.receiver); err != nil {
+		advance(t, r.Tracker, noonPlus(1))
+		if err := finishWithinLimit(r.Tracker); err != nil {
 			t.Error(err)
 		}
 	})
@@ -190,14 +190,14 @@ func TestNoParcelsTakeAReceiverPastItsLimit(t *testing.T) {
 				config.Sources = append(config.Sources, fmt.Sprint(i, padding))
 			}
 			config.MemoryLimit = smallestLimit(t, config) + int64(48*morePlaces*len(config.Sources))
-			s := &site{T: t, receiver: startCapped(t, config)}
+			r := startCappedReceiver(t, config)
 
 			for second := range open {
-				recordAll(t, s.receiver, 1, Measurement{Region: "eu", At: noonPlus(second)})
+				recordAll(t, r.Tracker, 1, Measurement{Region: "eu", At: noonPlus(second)})
 			}
-			s.fillEverySource(random, open)
-			advance(t, s.receiver, noonPlus(1))
-			if err := finishWithinLimit(s.receiver); err != nil {
+			r.fillEverySource(random, open)
+			advance(t, r.Tracker, noonPlus(1))
+			if err := finishWithinLimit(r.Tracker); err != nil {
 				t.Errorf("%d sources and %d open seconds, in %d bytes: %v", len(config.Sources), open, config.MemoryLimit, err)
 			}
 		})
@@ -206,19 +206,19 @@ func TestNoParcelsTakeAReceiverPastItsLimit(t *testing.T) {
 
 // fillEverySource offers every other open second, from one run after another, until no source has room.
 // The sources take turns of a drawn length, so that they may grow together or one at a time.
-func (s *site) fillEverySource(random *rand.Rand, open int) {
-	s.Helper()
-	sources, taken := slices.Clone(s.receiver.config.Sources), map[string]int{}
+func (r receiver) fillEverySource(random *rand.Rand, open int) {
+	r.t.Helper()
+	sources, taken := slices.Clone(r.config.Sources), map[string]int{}
 	turn, perRun := []int{1, 1, 5, 1000}[random.IntN(4)], (open+1)/2
 	for len(sources) > 0 {
 		sources = slices.DeleteFunc(sources, func(source string) (isFull bool) {
 			for range turn {
 				run, second := taken[source]/perRun, taken[source]%perRun*2
-				err := s.receiver.Receive(forgeRun(source, run, noonPlus(second), forgeRegion("eu", 1, 1)))
+				err := r.Receive(forgeRun(source, run, noonPlus(second), forgeRegion("eu", 1, 1)))
 				if err == ErrNoRoom && taken[source] >= open+3 {
 					return true
 				} else if err != nil {
-					s.Fatalf("after %d parcels from %s: %v", taken[source], source, err)
+					r.t.Fatalf("after %d parcels from %s: %v", taken[source], source, err)
 				}
 				taken[source]++
 			}
@@ -230,27 +230,27 @@ func (s *site) fillEverySource(random *rand.Rand, open int) {
 func TestASenderStaysWithinTheLimitAsEachSettingGrows(t *testing.T) {
 	grown(t, func(t *testing.T, config Config) {
 		config.Name, config.Send, config.Sources = config.Sources[0], func([]byte) {}, nil
-		sender := startCapped(t, withSmallestLimit(t, config))
+		tracker := startCapped(t, withSmallestLimit(t, config))
 		for _, region := range config.Regions {
 			for bit := range 64 {
-				recordAll(t, sender, 1, Measurement{Region: region, At: noon, LoadTime: math.MaxInt64 >> bit})
+				recordAll(t, tracker, 1, Measurement{Region: region, At: noon, LoadTime: math.MaxInt64 >> bit})
 			}
 		}
 		for second := range int(inSeconds(config.MaxLead)) + 1 {
-			recordAll(t, sender, 1, Measurement{Region: config.Regions[0], At: noonPlus(second)})
+			recordAll(t, tracker, 1, Measurement{Region: config.Regions[0], At: noonPlus(second)})
 		}
-		advance(t, sender, noonPlus(1))
-		if err := finishWithinLimit(sender); err != nil {
+		advance(t, tracker, noonPlus(1))
+		if err := finishWithinLimit(tracker); err != nil {
 			t.Error(err)
 		}
 	})
 }
 
 func TestAReceiverForgetsTheGapsInClosedSeconds(t *testing.T) {
-	s := &site{T: t, receiver: startCapped(t, withSmallestLimit(t, receiverConfig()))}
+	r := startCappedReceiver(t, withSmallestLimit(t, receiverConfig()))
 	for second := 0; second < 40_000; second += 2 {
-		advance(t, s.receiver, noonPlus(second))
-		s.offer(nil, forge("a", noonPlus(second)))
+		advance(t, r.Tracker, noonPlus(second))
+		r.offer(nil, forge("a", noonPlus(second)))
 	}
 }
 
@@ -258,65 +258,50 @@ func TestAReceiverForgetsTheGapsInClosedSeconds(t *testing.T) {
 func TestRunsAndHistogramsFitTheLimitTogether(t *testing.T) {
 	for _, limit := range []int64{40 << 10, 300 << 10, 1 << 20, 3 << 20} {
 		config := Config{Regions: []string{"eu"}, Windows: []Window{{2 * time.Second, 2 * time.Second}}, Sources: []string{"a"}, MemoryLimit: limit}
-		s := &site{T: t, receiver: startCapped(t, config)}
+		r := startCappedReceiver(t, config)
 		for second := range 4 {
 			at := noonPlus(second)
-			advance(t, s.receiver, at)
-			s.offer(nil, forge("a", at, forgeRegion("eu", 7000, 1)))
+			advance(t, r.Tracker, at)
+			r.offer(nil, forge("a", at, forgeRegion("eu", 7000, 1)))
 			if second%2 == 1 {
-				s.fillWithRuns("a", at, forgeRegion("eu", 1, 1))
-				s.offer(ErrNoRoom, forgeRun("a", -1, at, forgeRegion("eu", 7000, 1)))
+				r.fillWithRuns("a", at, forgeRegion("eu", 1, 1))
+				r.offer(ErrNoRoom, forgeRun("a", -1, at, forgeRegion("eu", 7000, 1)))
 			}
 		}
-		if err := finishWithinLimit(s.receiver); err != nil {
+		if err := finishWithinLimit(r.Tracker); err != nil {
 			t.Errorf("in %d bytes: %v", limit, err)
 		}
 	}
 }
 
 func TestASourceWithTooManyRunsOnlyLosesThoseThatDoNotFit(t *testing.T) {
-	s := &site{T: t, receiver: startCapped(t, withSmallestLimit(t, receiverConfig()))}
+	r := startCappedReceiver(t, withSmallestLimit(t, receiverConfig()))
 	load := forgeRegion("eu", 1, 1)
-	taken := s.fillWithRuns("a", noon, load)
+	taken := r.fillWithRuns("a", noon, load)
 	for run := 1; run <= taken; run++ {
-		s.offer(ErrRepeat, forgeRun("a", run, noon, load))
+		r.offer(ErrRepeat, forgeRun("a", run, noon, load))
 	}
-	s.offer(nil, forgeRun("a", 1, noonPlus(1), load), forge("b", noon, load))
+	r.offer(nil, forgeRun("a", 1, noonPlus(1), load), forge("b", noon, load))
 
 	waiting := forge("a", noonPlus(1), load)
-	advance(t, s.receiver, noonPlus(20))
-	s.offer(ErrNoRoom, waiting)
-	advance(t, s.receiver, noonPlus(21))
-	s.offer(nil, waiting)
-	if count := s.report("a", "b").Overall.Count; taken != 60 || count != 63 {
-		t.Errorf("got %d loads, after %d runs", count, taken)
-	}
-}
-
-func TestASenderMayRestartEverySecondInTheSmallestLimit(t *testing.T) {
-	r := restart{&site{T: t, receiver: startCapped(t, withSmallestLimit(t, oneSourceConfig()))}}
-	var reported int64
-	for second := range 1031 {
-		for _, report := range advance(t, r.receiver, noonPlus(second)) {
-			reported += report.Overall.Count
-		}
-		if second < 1000 {
-			run := r.startRun(noonPlus(second))
-			r.record(run, 1, time.Second, second+10)
-			r.offer(nil, r.finish(run)...)
-		}
-	}
-	if reported != 1000 {
-		t.Errorf("%d loads were reported", reported)
+	advance(t, r.Tracker, noonPlus(20))
+	r.offer(ErrNoRoom, waiting)
+	advance(t, r.Tracker, noonPlus(21))
+	r.offer(nil, waiting)
+	report := r.closeWindows(1)[0]
+	if taken != 60 || report.Overall.Count != 63 || !slices.Equal(report.Missing, []string{"a", "b"}) {
+		t.Errorf("got %s, after %d runs", describe(report), taken)
 	}
 }
 
 func TestPlentyOfMemoryHasRoomForPlentyOfRuns(t *testing.T) {
-	r := startRestart(t)
+	r := startReceiver(t, oneSourceConfig())
 	for _, want := range []error{nil, ErrRepeat} {
 		for _, run := range rand.New(rand.NewPCG(9, 9)).Perm(20_000) {
 			r.offer(want, forgeRun("a", run, noon, forgeRegion("eu", 1, 1)))
 		}
 	}
-	r.expectReports("20000 0 [p50 128ns to 128ns p99 128ns to 128ns] partial true, missing [a]", notHeardFrom)
+	r.expectReports(
+		"all 20000 0 [p50 128ns to 128ns p99 128ns to 128ns], missing [a]",
+		"all 0 0 [p50 too few (needs 2) p99 too few (needs 100)], missing [a]")
 }

@@ -4,6 +4,7 @@ package pageload
 
 import (
 	"fmt"
+	"maps"
 	"math/rand/v2"
 	"slices"
 	"testing"
@@ -142,4 +143,110 @@ func finishWithinLimit(tracker *Tracker) error {
 	}
 	_, err := tracker.Finish()
 	return err
+}
+
+// Senders and receivers.
+
+// A sender is a Tracker, along with the parcels that it has sent.
+type sender struct {
+	*Tracker
+	t       *testing.T
+	parcels [][]byte
+}
+
+func startSender(t *testing.T, config Config, now time.Time) *sender {
+	t.Helper()
+	s := &sender{t: t}
+	config.Send = func(parcel []byte) { s.parcels = append(s.parcels, parcel) }
+	s.Tracker = startAt(t, config, now)
+	return s
+}
+
+func (s *sender) record(count int, load Measurement) {
+	s.t.Helper()
+	recordAll(s.t, s.Tracker, count, load)
+}
+
+// advanceTo and finish each return all of the parcels that it has ever sent.
+func (s *sender) advanceTo(now time.Time) [][]byte {
+	s.t.Helper()
+	advance(s.t, s.Tracker, now)
+	return s.parcels
+}
+
+func (s *sender) finish() [][]byte {
+	s.t.Helper()
+	if _, err := s.Finish(); err != nil {
+		s.t.Fatal(err)
+	}
+	return s.parcels
+}
+
+// A receiver is a Tracker with sources, along with the test that it answers to.
+type receiver struct {
+	*Tracker
+	t *testing.T
+}
+
+// startReceiver starts one at noon, and moves its clock on by 12 seconds.
+func startReceiver(t *testing.T, config Config) receiver {
+	t.Helper()
+	r := receiver{startAtNoon(t, config), t}
+	advance(t, r.Tracker, noonPlus(12))
+	return r
+}
+
+// startCappedReceiver leaves its clock at noon.
+func startCappedReceiver(t *testing.T, config Config) receiver {
+	t.Helper()
+	return receiver{startCapped(t, config), t}
+}
+
+func (r receiver) offer(want error, parcels ...[]byte) {
+	r.t.Helper()
+	for i, parcel := range parcels {
+		if err := r.Receive(parcel); err != want {
+			r.t.Fatalf("parcel %d: got %v, want %v", i, err, want)
+		}
+	}
+}
+
+// closeWindows closes the first few 10-second windows after noon in one call, and returns their reports.
+// They began after the receiver did, so just those that name a source should be partial.
+func (r receiver) closeWindows(count int) []Report {
+	r.t.Helper()
+	reports := advance(r.t, r.Tracker, noonPlus(10*count).Add(r.config.MaxLateness))
+	reports = reports[len(reports)-count:]
+	for i, report := range reports {
+		if report.Start != noonPlus(10*i) || report.End != noonPlus(10*i+10) || report.Partial != (report.Missing != nil) {
+			r.t.Fatalf("window %d: got %+v", i, report)
+		}
+	}
+	return reports
+}
+
+// expectReports closes as many windows as it's given descriptions of.
+func (r receiver) expectReports(want ...string) {
+	r.t.Helper()
+	for i, report := range r.closeWindows(len(want)) {
+		if got := describe(report); got != want[i] {
+			r.t.Errorf("window %d:\ngot  %s\nwant %s", i, got, want[i])
+		}
+	}
+}
+
+// describe gives the loads, timeouts and estimates, overall and for each region if there are several.
+// Any missing sources come last.
+func describe(report Report) string {
+	brief := func(summary Summary) string { return fmt.Sprint(summary.Count, summary.Timeouts, summary.Estimates) }
+	text := "all " + brief(report.Overall)
+	if len(report.Regions) > 1 {
+		for _, region := range slices.Sorted(maps.Keys(report.Regions)) {
+			text += ", " + region + " " + brief(report.Regions[region])
+		}
+	}
+	if report.Missing != nil {
+		text += fmt.Sprint(", missing ", report.Missing)
+	}
+	return text
 }

@@ -4,88 +4,51 @@ package pageload
 
 import (
 	"encoding/hex"
-	"fmt"
 	"slices"
 	"testing"
 	"time"
 )
 
-// A restart is a receiver whose clock is at 12 seconds past noon, and the runs of its one source.
-type restart struct{ *site }
-
-func startRestart(t *testing.T) restart {
-	r := restart{&site{T: t, receiver: startAtNoon(t, oneSourceConfig())}}
-	advance(t, r.receiver, noonPlus(12))
-	return r
-}
-
-func (r restart) startRun(now time.Time) *sender {
+func startRun(t *testing.T, now time.Time) *sender {
 	config := senderConfig("a")
 	config.Regions = []string{"eu"}
-	return startSender(r, config, now)
+	return startSender(t, config, now)
 }
 
-func (r restart) record(run *sender, count int, took time.Duration, second int) {
-	recordAll(r, run.Tracker, count, Measurement{Region: "eu", At: noonPlus(second), LoadTime: took})
+func loadAt(second int, took time.Duration) Measurement {
+	return Measurement{Region: "eu", At: noonPlus(second), LoadTime: took}
 }
 
-func (r restart) firstRun() *sender {
-	run := r.startRun(noon)
-	advance(r, run.Tracker, noonPlus(5))
-	r.record(run, 60, time.Second, 4)
+func firstRun(t *testing.T) *sender {
+	run := startRun(t, noon)
+	run.advanceTo(noonPlus(5))
+	run.record(60, loadAt(4, time.Second))
 	return run
 }
 
-func (r restart) secondRun() *sender {
-	run := r.startRun(noonPlus(6))
-	r.record(run, 40, 2*time.Second, 4)
+func secondRun(t *testing.T) *sender {
+	run := startRun(t, noonPlus(6))
+	run.record(40, loadAt(4, 2*time.Second))
 	return run
-}
-
-// finish and moveOn each return all of the run's parcels.
-func (r restart) finish(run *sender) [][]byte {
-	if _, err := run.Finish(); err != nil {
-		r.Fatal(err)
-	}
-	return run.parcels
-}
-
-func (r restart) moveOn(run *sender) [][]byte {
-	advance(r, run.Tracker, noonPlus(22))
-	return run.parcels
 }
 
 const (
-	loadsOfBothRuns = "100 0 [p50 1s to 1s p99 2s to 2s] partial true, missing [a]"
-	loadsOfFirstRun = "60 0 [p50 1s to 1s p99 too few (needs 100)] partial true, missing [a]"
-	quietInFull     = "0 0 [p50 too few (needs 2) p99 too few (needs 100)] partial false, missing []"
-	notHeardFrom    = "0 0 [p50 too few (needs 2) p99 too few (needs 100)] partial true, missing [a]"
+	loadsOfBothRuns = "all 100 0 [p50 1s to 1s p99 2s to 2s], missing [a]"
+	loadsOfFirstRun = "all 60 0 [p50 1s to 1s p99 too few (needs 100)], missing [a]"
+	quietInFull     = "all 0 0 [p50 too few (needs 2) p99 too few (needs 100)]"
+	notHeardFrom    = "all 0 0 [p50 too few (needs 2) p99 too few (needs 100)], missing [a]"
 )
 
-// expectReports closes the receiver's first two windows after noon.
-func (r restart) expectReports(first, next string) {
-	r.Helper()
-	reports := advance(r, r.receiver, noonPlus(40))
-	for i, want := range []string{first, next} {
-		report := reports[len(reports)-2+i]
-		all := report.Overall
-		got := fmt.Sprintf("%d %d %v partial %v, missing %v", all.Count, all.Timeouts, all.Estimates, report.Partial, report.Missing)
-		if got != want || report.Start != noonPlus(10*i) || report.End != noonPlus(10*i+10) {
-			r.Errorf("from %v to %v\ngot  %s\nwant %s", report.Start, report.End, got, want)
-		}
-	}
-}
-
 func TestTheLoadsOfBothRunsCount(t *testing.T) {
-	r := startRestart(t)
-	r.offer(nil, r.finish(r.firstRun())...)
-	r.offer(nil, r.moveOn(r.secondRun())...)
+	r := startReceiver(t, oneSourceConfig())
+	r.offer(nil, firstRun(t).finish()...)
+	r.offer(nil, secondRun(t).advanceTo(noonPlus(22))...)
 	r.expectReports(loadsOfBothRuns, quietInFull)
 }
 
 func TestAnOlderRunIsTakenOnceAfterANewerOne(t *testing.T) {
-	r := startRestart(t)
-	parcels := slices.Concat(r.finish(r.firstRun()), r.moveOn(r.secondRun()))
+	r := startReceiver(t, oneSourceConfig())
+	parcels := slices.Concat(firstRun(t).finish(), secondRun(t).advanceTo(noonPlus(22)))
 	slices.Reverse(parcels)
 	r.offer(nil, parcels...)
 	r.offer(ErrRepeat, parcels...)
@@ -93,49 +56,47 @@ func TestAnOlderRunIsTakenOnceAfterANewerOne(t *testing.T) {
 }
 
 func TestASecondIsHeardInFullIfAnyRunSentItWhole(t *testing.T) {
-	r := startRestart(t)
-	first, second := r.firstRun(), r.secondRun()
-	r.record(first, 2, 3*time.Second, 12)
-	r.record(second, 98, 2*time.Second, 11)
-	r.offer(nil, slices.Concat(r.finish(first), r.moveOn(second))...)
-	r.expectReports(loadsOfBothRuns, "100 0 [p50 2s to 2s p99 3s to 3s] partial false, missing []")
+	r := startReceiver(t, oneSourceConfig())
+	first, second := firstRun(t), secondRun(t)
+	first.record(2, loadAt(12, 3*time.Second))
+	second.record(98, loadAt(11, 2*time.Second))
+	r.offer(nil, slices.Concat(first.finish(), second.advanceTo(noonPlus(22)))...)
+	r.expectReports(loadsOfBothRuns, "all 100 0 [p50 2s to 2s p99 3s to 3s]")
 }
 
 func TestARunsParcelThatIsHeldBackIsNotCounted(t *testing.T) {
-	r := startRestart(t)
-	r.offer(nil, r.finish(r.firstRun())...)
-	r.offer(nil, r.moveOn(r.secondRun())[1:]...)
+	r := startReceiver(t, oneSourceConfig())
+	r.offer(nil, firstRun(t).finish()...)
+	r.offer(nil, secondRun(t).advanceTo(noonPlus(22))[1:]...)
 	r.expectReports(loadsOfFirstRun, quietInFull)
 }
 
 // These two show the one exception, by which a report can lack loads and name no source.
 func TestALostParcelGoesUnnoticedIfAnotherRunSentItsSecondWhole(t *testing.T) {
-	r := startRestart(t)
-	first := r.firstRun()
-	r.record(first, 2, 3*time.Second, 12)
-	parcels := r.finish(first)
-	r.offer(nil, slices.Concat(parcels[:len(parcels)-1], r.moveOn(r.secondRun()))...)
+	r := startReceiver(t, oneSourceConfig())
+	first := firstRun(t)
+	first.record(2, loadAt(12, 3*time.Second))
+	parcels := first.finish()
+	r.offer(nil, slices.Concat(parcels[:len(parcels)-1], secondRun(t).advanceTo(noonPlus(22)))...)
 	r.expectReports(loadsOfBothRuns, quietInFull)
 }
 
 func TestARunThatMadeNoParcelGoesUnnoticedIfAnotherSentItsSecondWhole(t *testing.T) {
-	r := startRestart(t)
-	earlier := r.startRun(noonPlus(-1))
-	r.record(earlier, 1, time.Second, 2)
+	r := startReceiver(t, oneSourceConfig())
+	earlier := startRun(t, noonPlus(-1))
+	earlier.record(1, loadAt(2, time.Second))
 	earlier.Close()
-	r.offer(nil, slices.Concat(earlier.parcels, r.moveOn(r.startRun(noon)))...)
-	advance(t, r.receiver, noonPlus(20))
-	if count := r.report().Overall.Count; count != 0 {
-		t.Errorf("got %d loads", count)
-	}
+	r.offer(nil, slices.Concat(earlier.parcels, startRun(t, noon).advanceTo(noonPlus(22)))...)
+	advance(t, r.Tracker, noonPlus(20))
+	r.expectReports(quietInFull)
 }
 
 func TestThreeRunsAreNamedAsOneSource(t *testing.T) {
-	r := startRestart(t)
-	third := r.startRun(noonPlus(6).Add(time.Second / 2))
-	recordAll(t, third.Tracker, 10, Measurement{Region: "eu", At: noonPlus(4), LoadTime: 30 * time.Second, TimedOut: true})
-	r.offer(nil, slices.Concat(r.finish(r.firstRun()), r.finish(r.secondRun()), r.moveOn(third))...)
-	r.expectReports("110 10 [p50 1s to 1s p99 at least 30s] partial true, missing [a]", quietInFull)
+	r := startReceiver(t, oneSourceConfig())
+	third := startRun(t, noonPlus(6).Add(time.Second/2))
+	third.record(10, Measurement{Region: "eu", At: noonPlus(4), LoadTime: 30 * time.Second, TimedOut: true})
+	r.offer(nil, slices.Concat(firstRun(t).finish(), secondRun(t).finish(), third.advanceTo(noonPlus(22)))...)
+	r.expectReports("all 110 10 [p50 1s to 1s p99 at least 30s], missing [a]", quietInFull)
 }
 
 func TestTrackersAreOneRunOnlyIfTheyStartInTheSameMicrosecond(t *testing.T) {
@@ -144,13 +105,31 @@ func TestTrackersAreOneRunOnlyIfTheyStartInTheSameMicrosecond(t *testing.T) {
 		refusal error
 		report  string
 	}{{0, ErrRepeat, loadsOfFirstRun}, {time.Microsecond, nil, loadsOfBothRuns}} {
-		r := startRestart(t)
-		second := r.startRun(noon.Add(c.apart))
-		advance(t, second.Tracker, noonPlus(5))
-		r.record(second, 40, 2*time.Second, 4)
-		r.offer(nil, r.finish(r.firstRun())...)
-		r.offer(c.refusal, r.finish(second)...)
+		r := startReceiver(t, oneSourceConfig())
+		second := startRun(t, noon.Add(c.apart))
+		second.advanceTo(noonPlus(5))
+		second.record(40, loadAt(4, 2*time.Second))
+		r.offer(nil, firstRun(t).finish()...)
+		r.offer(c.refusal, second.finish()...)
 		r.expectReports(c.report, notHeardFrom)
+	}
+}
+
+func TestASenderMayRestartEverySecondInTheSmallestLimit(t *testing.T) {
+	r := startCappedReceiver(t, withSmallestLimit(t, oneSourceConfig()))
+	var reported int64
+	for second := range 1031 {
+		for _, report := range advance(t, r.Tracker, noonPlus(second)) {
+			reported += report.Overall.Count
+		}
+		if second < 1000 {
+			run := startRun(t, noonPlus(second))
+			run.record(1, loadAt(second+10, time.Second))
+			r.offer(nil, run.finish()...)
+		}
+	}
+	if reported != 1000 {
+		t.Errorf("%d loads were reported", reported)
 	}
 }
 
@@ -166,7 +145,7 @@ var olderParcels = []string{
 }
 
 func TestAnOlderVersionsParcelsAreOneMoreRun(t *testing.T) {
-	r := startRestart(t)
+	r := startReceiver(t, oneSourceConfig())
 	var older [][]byte
 	for _, text := range olderParcels {
 		parcel, err := hex.DecodeString(text)
@@ -176,7 +155,7 @@ func TestAnOlderVersionsParcelsAreOneMoreRun(t *testing.T) {
 		older = append(older, parcel)
 	}
 	r.offer(nil, older...)
-	r.offer(nil, r.moveOn(r.secondRun())...)
+	r.offer(nil, secondRun(t).advanceTo(noonPlus(22))...)
 	r.offer(ErrRepeat, older...)
 	r.expectReports(loadsOfBothRuns, quietInFull)
 }
