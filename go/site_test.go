@@ -16,25 +16,6 @@ import (
 	"time"
 )
 
-// A posted parcel is some bytes, and a plain account of what they should hold.
-type posted struct {
-	bytes      []byte
-	from       *stream
-	start, end int64
-	closedTo   int64 // The sender's clock had closed the seconds before this one.
-	loads      []Measurement
-}
-
-type sourceSecond struct {
-	source string
-	second int64
-}
-
-type runSecond struct {
-	sourceSecond
-	started int64 // In microseconds.
-}
-
 func secondsOf(parcel []byte) (start, end int64) {
 	return int64(binary.BigEndian.Uint64(parcel[12:])), int64(binary.BigEndian.Uint64(parcel[20:]))
 }
@@ -137,68 +118,6 @@ func startPosting(t *testing.T, random *rand.Rand, name string, now time.Time, p
 		}
 	})
 	return s
-}
-
-func (s *stream) receive(parcel posted) {
-	source, started, isRepeat := parcel.from.config.Name, parcel.from.started.UnixMicro(), false
-	for second := parcel.start; second < parcel.end; second++ {
-		isRepeat = isRepeat || s.taken[runSecond{sourceSecond{source, second}, started}]
-	}
-
-	var want error
-	switch {
-	case !slices.Contains(s.config.Sources, source):
-		want = ErrUnknownSource
-	case slices.ContainsFunc(parcel.loads, func(m Measurement) bool { return !slices.Contains(s.config.Regions, m.Region) }):
-		want = ErrUnknownRegion
-	case parcel.start < s.earliest():
-		want = ErrTooLate
-	case parcel.end-1 > s.latest():
-		want = ErrTooEarly
-	case isRepeat:
-		want = ErrRepeat
-	}
-	s.seen[fmt.Sprint("site ", want)] = true
-	if got := s.tracker.Receive(parcel.bytes); got != want {
-		s.Fatalf("got %v, want %v", got, want)
-	}
-	if want != nil {
-		return
-	}
-
-	for second := parcel.start; second < parcel.end; second++ {
-		s.taken[runSecond{sourceSecond{source, second}, started}] = true
-		if !time.Unix(second, 0).Before(parcel.from.started) && second < parcel.closedTo {
-			s.heardInFull[sourceSecond{source, second}] = true
-		}
-	}
-	s.accepted = append(s.accepted, parcel.loads...)
-	times := map[string][]time.Duration{}
-	for _, load := range parcel.loads {
-		times[load.Region] = append(times[load.Region], load.LoadTime)
-	}
-	parts := map[string]time.Duration{}
-	for region, each := range times {
-		parts[region] = mostParts(slices.Sorted(slices.Values(each)), parcel.from.buckets)
-	}
-	for _, load := range parcel.loads {
-		s.sentInParts[load] = parts[load.Region]
-	}
-}
-
-func (s *stream) missingFrom(report Report) (missing []string) {
-	for _, source := range s.config.Sources {
-		for second := report.Start.Unix(); second < report.End.Unix(); second++ {
-			if !s.heardInFull[sourceSecond{source, second}] {
-				missing = append(missing, source)
-				break
-			}
-		}
-	}
-	if len(s.config.Sources) > 0 {
-		s.seen[fmt.Sprint("site ", missing)] = true
-	}
-	return missing
 }
 
 // Each sender's goroutines record and move its clock, and offer each of its parcels twice at once, while
