@@ -234,8 +234,8 @@ export fn Tracker.advance_and_send(edit self, now: Moment, emit: fn(Report), sen
   for edit source in @sources { source.forget_before(watched.end) }
 }
 
-// Ends the stream. Windows close early until every accepted measurement has been in a report for
-// each window in the Config.
+// Ends the stream. For each window in the Config, it reports all that end by the clock, even empty
+// ones, and goes on until every accepted measurement has been in a report.
 export fn Tracker.finish(take self, emit: fn(Report)) {
   require not @timeline.config.is_sender()
 

@@ -110,7 +110,7 @@ test "finishing reports what's still open, even ahead of the clock, as partial" 
   expect reports.all(report => report.is_partial)
 }
 
-test "finishing slides a window on only for a load that it has yet to report" {
+test "finishing slides a window past the clock only for a load that it has yet to report" {
   sliding = Config { ..minutes, windows: [Window { length: 60, step: 10 }], max_lateness: 0 }
   var tracker = Tracker.new(sliding, at(600))
   expect tracker.record(load_at(600)) == :accepted

@@ -44,6 +44,10 @@ func minutes() Config {
 	}
 }
 
+func medianConfig(windows ...Window) Config {
+	return Config{Regions: []string{"eu"}, Windows: windows, Percentiles: []float64{50}, MemoryLimit: 1 << 20}
+}
+
 func senderConfig(name string) Config {
 	return Config{
 		Regions:     []string{"eu", "us"},

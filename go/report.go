@@ -90,8 +90,9 @@ func (t *Tracker) Advance(now time.Time) ([]Report, error) {
 	})
 }
 
-// Finish closes the windows that hold unreported measurements, returns their reports, and closes
-// the Tracker. A sender also sends its remaining loads.
+// Finish returns the last reports, and closes the Tracker. For each Window, it reports every window that
+// ends by the clock, even empty ones, and goes on until every accepted measurement has been in a report.
+// A sender also sends its remaining loads.
 func (t *Tracker) Finish() ([]Report, error) {
 	out := &output{tracker: t}
 	defer out.sendParcels()

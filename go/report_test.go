@@ -1,7 +1,9 @@
 package pageload
 
 import (
+	"fmt"
 	"reflect"
+	"slices"
 	"sync"
 	"sync/atomic"
 	"testing"
@@ -110,5 +112,48 @@ func TestAWindowThatBeganJustBeforeTheTrackerIsPartial(t *testing.T) {
 	defer tracker.Close()
 	if reports, err := tracker.Advance(noon.Add(time.Minute)); err != nil || len(reports) != 1 || !reports[0].Partial {
 		t.Errorf("got %+v and %v", reports, err)
+	}
+}
+
+// outline gives each report's start and end in seconds past noon, and its counts.
+func outline(reports []Report) (lines []string) {
+	for _, r := range reports {
+		lines = append(lines, fmt.Sprintf("%d to %d: loads %d, windows %d, partial %v",
+			inSeconds(r.Start.Sub(noon)), inSeconds(r.End.Sub(noon)), r.Overall.Count, r.WindowCount, r.Partial))
+	}
+	return lines
+}
+
+func TestFinishReportsEveryWindowThatEndsByTheClock(t *testing.T) {
+	config := medianConfig(Window{3 * time.Second, time.Second})
+	config.MaxLateness = 5 * time.Second
+	tracker := startAtNoon(t, config)
+	recordAll(t, tracker, 1, Measurement{Region: "eu", At: noon})
+	if got := outline(advance(t, tracker, noonPlus(6))); !slices.Contains(got, "-2 to 1: loads 1, windows 1, partial true") {
+		t.Errorf("want the load to be reported before Finish, and got %q", got)
+	}
+
+	reports, err := tracker.Finish()
+	want := []string{
+		"-1 to 2: loads 1, windows 1, partial true",
+		"0 to 3: loads 1, windows 1, partial true",
+		"1 to 6: loads 0, windows 3, partial true",
+	}
+	if got := outline(reports); err != nil || !slices.Equal(got, want) {
+		t.Errorf("got %q and %v, want %q", got, err, want)
+	}
+}
+
+func TestAWindowThatIsListedTwiceIsReportedTwice(t *testing.T) {
+	window := Window{10 * time.Second, 10 * time.Second}
+	tracker := startAtNoon(t, medianConfig(window, window))
+	recordAll(t, tracker, 1, Measurement{Region: "eu", At: noon, LoadTime: time.Second})
+	recordAll(t, tracker, 1, Measurement{Region: "eu", At: noon, LoadTime: 2 * time.Second})
+
+	reports := advance(t, tracker, noonPlus(10))
+	const want = "0 to 10: loads 2, windows 1, partial false"
+	if !slices.Equal(outline(reports), []string{want, want}) || !reflect.DeepEqual(reports[0], reports[1]) ||
+		describe(reports[0]) != "all 2 0 [p50 1s to 1s]" {
+		t.Errorf("got %+v", reports)
 	}
 }

@@ -115,6 +115,28 @@ func TestTrackersAreOneRunOnlyIfTheyStartInTheSameMicrosecond(t *testing.T) {
 	}
 }
 
+// A run's start is rounded up to a microsecond, but never into the next second.
+func TestTrackersThatStartAtTheVeryEndOfASecondAreOneRun(t *testing.T) {
+	usual := medianConfig(Window{10 * time.Second, 10 * time.Second})
+	parcelsOfRun := func(startsAfter time.Duration) [][]byte {
+		config := usual
+		config.Name = "a"
+		run := startSender(t, config, noon.Add(startsAfter))
+		run.record(1, loadAt(0, time.Second))
+		parcels := run.finish()
+		if len(parcels) != 1 {
+			t.Fatalf("got %d parcels", len(parcels))
+		}
+		return parcels
+	}
+
+	config := usual
+	config.Sources, config.MaxLateness = []string{"a"}, 20*time.Second
+	r := receiver{startAtNoon(t, config), t}
+	r.offer(nil, parcelsOfRun(999_998_500*time.Nanosecond)...)
+	r.offer(ErrRepeat, parcelsOfRun(999_999_500*time.Nanosecond)...)
+}
+
 func TestASenderMayRestartEverySecondInTheSmallestLimit(t *testing.T) {
 	r := startCappedReceiver(t, withSmallestLimit(t, oneSourceConfig()))
 	var reported int64
