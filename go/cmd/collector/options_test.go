@@ -14,7 +14,7 @@ func expectRefusal(t *testing.T, named string, flags ...string) {
 	t.Helper()
 	p := newProcess(t, flags...)
 	// If it tried to listen, it would exit with status 1.
-	listener, err := net.Listen("tcp", strings.TrimPrefix(p.url, "http://"))
+	listener, err := net.Listen("tcp", p.address)
 	if err != nil {
 		t.Fatal(err)
 	}
@@ -23,7 +23,7 @@ func expectRefusal(t *testing.T, named string, flags ...string) {
 	var out strings.Builder
 	p.command.Stdout = &out
 	err = p.command.Run()
-	message, _, _ := strings.Cut(p.printed(), "\n")
+	message, _, _ := strings.Cut(p.output(), "\n")
 	if p.command.ProcessState.ExitCode() != 2 || !strings.Contains(message, named) || out.Len() > 0 {
 		t.Errorf("%q: want %s to be refused, and got %v, %q and %q", flags, named, err, message, &out)
 	}
@@ -35,7 +35,7 @@ func TestAStrayWordIsRefused(t *testing.T) {
 
 	p := newProcess(t, "-regions", "eu,us")
 	p.start()
-	p.postLoads(1)
+	p.postLoads(1, oneLoad)
 	p.stop()
 	p.expectLoads(1)
 }
