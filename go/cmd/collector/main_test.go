@@ -7,25 +7,12 @@ import (
 	"io"
 	"net"
 	"net/http"
-	"net/http/httptest"
 	"strings"
 	"testing"
 	"time"
 
 	"pageload"
 )
-
-// The window is so long that none closes during a test.
-const century = 100 * 365 * 24 * time.Hour
-
-var testConfig = pageload.Config{
-	Regions:     []string{"eu", "us"},
-	Windows:     []pageload.Window{{Length: century, Step: century}},
-	Percentiles: []float64{50},
-	MaxLateness: time.Minute,
-	MaxLead:     time.Minute,
-	MemoryLimit: 1 << 20,
-}
 
 func TestPostedLoadsArePrintedOnShutdown(t *testing.T) {
 	listener, err := net.Listen("tcp", "127.0.0.1:0")
@@ -89,29 +76,6 @@ func TestWindowsArePrintedAsTheClockClosesThem(t *testing.T) {
 	}
 	if !sawWholeWindow || lines.Err() != nil {
 		t.Errorf("want a whole window before the shutdown, and got %v and %v", sawWholeWindow, lines.Err())
-	}
-}
-
-func TestAMalformedRequestRecordsNothing(t *testing.T) {
-	tracker, err := pageload.New(testConfig, time.Now())
-	if err != nil {
-		t.Fatal(err)
-	}
-	const good = `{"region": "eu", "took": "1s"}`
-	for name, body := range map[string]string{
-		"cut off":       "[" + good,
-		"no time":       "[" + good + `, {"region": "eu"}]`,
-		"time overflow": "[" + good + `, {"region": "eu", "took": "9999999h"}]`,
-		"too large":     "[" + good + strings.Repeat(" ", maxBodyBytes) + "]",
-	} {
-		response := httptest.NewRecorder()
-		routes(tracker).ServeHTTP(response, httptest.NewRequest("POST", "/loads", strings.NewReader(body)))
-		if response.Code != http.StatusBadRequest {
-			t.Errorf("%s: got %d", name, response.Code)
-		}
-	}
-	if reports, err := tracker.Finish(); reports != nil || err != nil {
-		t.Errorf("got %v and %v", reports, err)
 	}
 }
 

@@ -105,8 +105,6 @@ func (p *process) stop() {
 
 // Posting loads.
 
-const oneLoad = `{"region": "eu", "took": "1s"}`
-
 func loadAt(at time.Time) string {
 	return fmt.Sprintf(`{"region": "eu", "took": "1s", "at": %q}`, at.Format(time.RFC3339))
 }

@@ -13,6 +13,28 @@ import (
 	"pageload"
 )
 
+func TestAMalformedRequestRecordsNothing(t *testing.T) {
+	tracker, err := pageload.New(testConfig, time.Now())
+	if err != nil {
+		t.Fatal(err)
+	}
+	for name, body := range map[string]string{
+		"cut off":       "[" + oneLoad,
+		"no time":       "[" + oneLoad + `, {"region": "eu"}]`,
+		"time overflow": "[" + oneLoad + `, {"region": "eu", "took": "9999999h"}]`,
+		"too large":     "[" + oneLoad + strings.Repeat(" ", maxBodyBytes) + "]",
+	} {
+		response := httptest.NewRecorder()
+		routes(tracker).ServeHTTP(response, httptest.NewRequest("POST", "/loads", strings.NewReader(body)))
+		if response.Code != http.StatusBadRequest {
+			t.Errorf("%s: got %d", name, response.Code)
+		}
+	}
+	if reports, err := tracker.Finish(); reports != nil || err != nil {
+		t.Errorf("got %v and %v", reports, err)
+	}
+}
+
 var noon = time.Date(2027, 1, 8, 12, 0, 0, 0, time.UTC)
 
 func siteConfig() pageload.Config {

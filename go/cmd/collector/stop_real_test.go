@@ -1,6 +1,7 @@
 package main
 
-// These tests end a real sender in each way that it can be, and count what its receiver got.
+// These tests stop a real sender in each way that it can be, and count what its receiver got.
+// stop_simulated_test.go has those that try many timings.
 
 import (
 	"fmt"

@@ -1,6 +1,7 @@
 package main
 
-// These tests run the collector on a simulated clock, so their waits take no time.
+// These tests stop a collector at many different moments, on a simulated clock, so their waits take no time.
+// stop_real_test.go has those that need real signals, outputs and exit statuses.
 
 import (
 	"bufio"
@@ -163,15 +164,3 @@ func (w *failingWriter) Write(text []byte) (int, error) {
 	w.room -= len(text)
 	return len(text), nil
 }
-
-type pipeListener chan net.Conn
-
-func (l pipeListener) Accept() (net.Conn, error) {
-	if conn, isOpen := <-l; isOpen {
-		return conn, nil
-	}
-	return nil, net.ErrClosed
-}
-
-func (l pipeListener) Close() error   { close(l); return nil }
-func (l pipeListener) Addr() net.Addr { return &net.UnixAddr{} }
