@@ -7,7 +7,9 @@ import (
 	"io"
 	"net"
 	"net/http"
+	"os"
 	"strings"
+	"syscall"
 	"testing"
 	"time"
 
@@ -77,6 +79,45 @@ func TestWindowsArePrintedAsTheClockClosesThem(t *testing.T) {
 	if !sawWholeWindow || lines.Err() != nil {
 		t.Errorf("want a whole window before the shutdown, and got %v and %v", sawWholeWindow, lines.Err())
 	}
+}
+
+// fullPipe returns a pipe that blocks any write until it's read.
+func fullPipe(t *testing.T) (reader, writer *os.File) {
+	reader, writer, err := os.Pipe()
+	if err != nil {
+		t.Fatal(err)
+	}
+	t.Cleanup(func() { reader.Close(); writer.Close() })
+
+	descriptor := int(writer.Fd())
+	err = syscall.SetNonblock(descriptor, true)
+	for err == nil {
+		_, err = syscall.Write(descriptor, []byte("."))
+	}
+	if err != syscall.EAGAIN {
+		t.Fatal(err)
+	}
+	if err := syscall.SetNonblock(descriptor, false); err != nil {
+		t.Fatal(err)
+	}
+	return reader, writer
+}
+
+func TestTheClockWaitsWhileTheOutputIsBlocked(t *testing.T) {
+	t.Parallel()
+	reader, writer := fullPipe(t)
+	p := newProcess(t, "-window", "1s", "-step", "1s")
+	p.command.Stdout = writer
+	p.start()
+	// The collector drops a connection that's idle for 10 seconds, which is just when it would be used again.
+	p.client.CloseIdleConnections()
+	time.Sleep(10 * time.Second)
+	p.expectRefusedLoad(oneLoad, pageload.ErrTooEarly)
+
+	go io.Copy(io.Discard, reader)
+	time.Sleep(2 * time.Second)
+	p.postLoads(1, oneLoad)
+	p.stop()
 }
 
 func TestThePrintedErrorIsNoLessThanARangesWidth(t *testing.T) {

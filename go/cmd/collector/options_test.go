@@ -7,6 +7,9 @@ import (
 	"strconv"
 	"strings"
 	"testing"
+	"time"
+
+	"pageload"
 )
 
 // expectRefusal wants the collector to name something in its first line, and exit before it listens.
@@ -20,12 +23,8 @@ func expectRefusal(t *testing.T, named string, flags ...string) {
 	}
 	defer listener.Close()
 
-	var out strings.Builder
-	p.command.Stdout = &out
-	err = p.command.Run()
-	message, _, _ := strings.Cut(p.output(), "\n")
-	if p.command.ProcessState.ExitCode() != 2 || !strings.Contains(message, named) || out.Len() > 0 {
-		t.Errorf("%q: want %s to be refused, and got %v, %q and %q", flags, named, err, message, &out)
+	if message, _, _ := strings.Cut(p.runToExit(2), "\n"); !strings.Contains(message, named) {
+		t.Errorf("%q: want %s to be refused, and got %q", flags, named, message)
 	}
 }
 
@@ -71,6 +70,49 @@ func TestNoPartOfACommandLineIsIgnored(t *testing.T) {
 			word := []string{"us", "", " ", "-", "name=a", "–name"}[random.IntN(6)]
 			stray := [][]string{{word}, {word, "later"}, {word, "-unknown"}, {"--", word}}[random.IntN(4)]
 			expectRefusal(t, strconv.Quote(word), slices.Concat(slices.Insert(parts, at, stray)...)...)
+		}
+	}
+}
+
+func TestOnlyOneFaultInACommandLineIsNamed(t *testing.T) {
+	const repeat = `invalid value "1m" for flag -window: it was already given as "60s"`
+	expectRefusal(t, repeat, "-window", "60s", "-window", "1m", "-window", "2m", "-name", "a", "-name", "b")
+	expectRefusal(t, `"extra" is neither`, "-window", "60s", "-window", "1m", "extra")
+	expectRefusal(t, `invalid value "x" for flag -step: parse error`, "-window", "60s", "-window", "1m", "-step", "x", "extra")
+}
+
+func TestAReceiverWaitsLongerForLateLoadsUnlessItIsToldOtherwise(t *testing.T) {
+	for flags, isAccepted := range map[string]bool{"": false, "-sources a": true, "-sources a -lateness 5s": false} {
+		t.Run(flags, func(t *testing.T) {
+			p := newProcess(t, strings.Fields(flags)...)
+			p.start()
+			if load := loadAt(time.Now().Add(-20 * time.Second)); isAccepted {
+				p.postLoads(1, load)
+			} else {
+				p.expectRefusedLoad(load, pageload.ErrTooLate)
+			}
+			p.stop()
+		})
+	}
+}
+
+func TestOptionsThatDoNotGoTogetherAreExplained(t *testing.T) {
+	for flags, message := range map[string]string{
+		"-name a":                     "a sender needs both -name and -send-to",
+		"-send-to http://127.0.0.1:1": "a sender needs both -name and -send-to",
+		"-name a -send-to http://127.0.0.1:1 -sources b": "a tracker can't have both a name and sources",
+	} {
+		if logged := newProcess(t, strings.Fields(flags)...).runToExit(1); !strings.HasSuffix(logged, " "+message+"\n") {
+			t.Errorf("%s: want %q, and got %q", flags, message, logged)
+		}
+	}
+}
+
+func TestHelpGivesEachOptionsKindAndDefault(t *testing.T) {
+	usage := newProcess(t, "-h").runToExit(0)
+	for _, want := range []string{"Usage of ", "-listen string\n", `(default "127.0.0.1:8080")`, "-window duration\n", "(default 1m0s)"} {
+		if !strings.Contains(usage, want) {
+			t.Errorf("want %q in\n%s", want, usage)
 		}
 	}
 }

@@ -37,6 +37,7 @@ func TestMain(m *testing.M) {
 type process struct {
 	*testing.T
 	command    *exec.Cmd
+	client     *http.Client
 	address    string
 	outputPath string // It prints and logs to this file, unless a test changes its command.
 }
@@ -59,7 +60,7 @@ func newProcess(t *testing.T, flags ...string) *process {
 	t.Cleanup(kill)
 	command := exec.CommandContext(ctx, os.Args[0], append([]string{"-listen", address}, flags...)...)
 	command.Env, command.Stdout, command.Stderr = append(os.Environ(), "BE_A_COLLECTOR=1"), out, out
-	return &process{t, command, address, out.Name()}
+	return &process{t, command, &http.Client{Transport: &http.Transport{}}, address, out.Name()}
 }
 
 func (p *process) url() string { return "http://" + p.address }
@@ -79,6 +80,21 @@ func (p *process) start() {
 	})
 }
 
+// runToExit is for a collector that should exit by itself, with no report. It returns what it logged.
+func (p *process) runToExit(status int) string {
+	p.Helper()
+	var printed strings.Builder
+	p.command.Stdout = &printed
+	if err := p.command.Start(); err != nil {
+		p.Fatal(err)
+	}
+	p.expectExit(status)
+	if printed.Len() > 0 {
+		p.Errorf("%q printed %q", p.command.Args[1:], &printed)
+	}
+	return p.output()
+}
+
 func (p *process) waitUntil(what string, hasCome func() bool) {
 	p.Helper()
 	for start := time.Now(); !hasCome(); time.Sleep(20 * time.Millisecond) {
@@ -93,7 +109,7 @@ func (p *process) signal(signal os.Signal) { p.command.Process.Signal(signal) }
 func (p *process) expectExit(status int) {
 	p.Helper()
 	if err := p.command.Wait(); p.command.ProcessState.ExitCode() != status {
-		p.Fatalf("want status %d, and got %v and\n%s", status, err, p.output())
+		p.Fatalf("%q: want status %d, and got %v and\n%s", p.command.Args[1:], status, err, p.output())
 	}
 }
 
@@ -111,7 +127,7 @@ func loadAt(at time.Time) string {
 
 // post sends one batch, and returns the reply.
 func (p *process) post(loads ...string) (string, error) {
-	response, err := http.Post(p.url()+"/loads", "application/json", strings.NewReader("["+strings.Join(loads, ",")+"]"))
+	response, err := p.client.Post(p.url()+"/loads", "application/json", strings.NewReader("["+strings.Join(loads, ",")+"]"))
 	if err != nil {
 		return "", err
 	}
@@ -126,6 +142,13 @@ func (p *process) postLoads(count int, load string) {
 	reply, err := p.post(slices.Repeat([]string{load}, count)...)
 	if reply != fmt.Sprintf("accepted %d of %d\n", count, count) {
 		p.Fatalf("got %q and %v", reply, err)
+	}
+}
+
+func (p *process) expectRefusedLoad(load string, reason error) {
+	p.Helper()
+	if reply, err := p.post(load); reply != fmt.Sprintf("accepted 0 of 1\nload 0: %v\n", reason) {
+		p.Fatalf("want %v, and got %q and %v", reason, reply, err)
 	}
 }
 

@@ -35,6 +35,24 @@ func TestAMalformedRequestRecordsNothing(t *testing.T) {
 	}
 }
 
+func TestAnUnknownFieldIsIgnored(t *testing.T) {
+	tracker, err := pageload.New(testConfig, time.Now())
+	if err != nil {
+		t.Fatal(err)
+	}
+	const misspelled = `{"region": "eu", "took": "30s", "timedOut": true}`
+	response := httptest.NewRecorder()
+	routes(tracker).ServeHTTP(response, httptest.NewRequest("POST", "/loads", strings.NewReader("["+misspelled+","+misspelled+"]")))
+
+	reports, err := tracker.Finish()
+	if response.Body.String() != "accepted 2 of 2\n" || err != nil || len(reports) != 1 {
+		t.Fatal(response.Body, reports, err)
+	}
+	if all := reports[0].Overall; all.Count != 2 || all.Timeouts != 0 || all.Estimates[0].String() != "p50 30s to 30s" {
+		t.Errorf("got %+v", all)
+	}
+}
+
 var noon = time.Date(2027, 1, 8, 12, 0, 0, 0, time.UTC)
 
 func siteConfig() pageload.Config {
