@@ -7,7 +7,6 @@ import (
 	"cmp"
 	"context"
 	"errors"
-	"flag"
 	"fmt"
 	"io"
 	"log"
@@ -27,61 +26,29 @@ const (
 	readTimeout = 10 * time.Second
 	// This leaves time to answer the slowest request, and for Shutdown, which polls, to see it end.
 	shutdownGrace = readTimeout + 2*time.Second
-
-	usualLateness = 5 * time.Second
-	// This waits for a sender that has the usual lateness, through all of its tries.
-	receiverLateness = 40 * time.Second
 )
 
 func main() {
 	// Printing or logging to a closed pipe is then an error, and doesn't end the process on the spot.
 	signal.Ignore(syscall.SIGPIPE)
 
-	address := flag.String("listen", "127.0.0.1:8080", "the address to listen on")
-	regions := flag.String("regions", "eu,us,asia", "the regions, separated by commas")
-	length := flag.Duration("window", time.Minute, "how much time each report covers")
-	step := flag.Duration("step", 10*time.Second, "how often to report")
-	memory := flag.Int64("memory", 4<<20, "the tracker's memory limit, in bytes")
-	lateness := flag.Duration("lateness", usualLateness, "how long to wait for late loads and parcels; with -sources, the default is 40s")
-	sources := flag.String("sources", "", "the names of the collectors that send to this one, separated by commas")
-	name := flag.String("name", "", "this collector's name, if it sends to another")
-	sendTo := flag.String("send-to", "", "the URL of the collector to send to, such as http://127.0.0.1:8080")
-	flag.Parse()
-	if err := checkNothingWasIgnored(); err != nil {
-		fmt.Fprintln(os.Stderr, err)
-		flag.Usage()
-		os.Exit(2)
-	}
-
-	config := pageload.Config{
-		Regions:     strings.Split(*regions, ","),
-		Windows:     []pageload.Window{{Length: *length, Step: *step}},
-		Percentiles: []float64{50, 95, 99},
-		MaxLateness: *lateness,
-		MaxLead:     5 * time.Second,
-		MemoryLimit: *memory,
-	}
-	if *sources != "" {
-		config.Sources = strings.Split(*sources, ",")
-		if !wasGiven("lateness") {
-			config.MaxLateness = receiverLateness
-		}
-	}
-	if (*name == "") != (*sendTo == "") {
+	options := parseOptions(os.Args[1:])
+	config := options.config()
+	if (options.name == "") != (options.sendTo == "") {
 		log.Fatal("a sender needs both -name and -send-to")
 	}
 	finishSending := func() {}
-	if *name != "" {
-		courier, err := newCourier(*sendTo, log.Default())
+	if options.name != "" {
+		courier, err := newCourier(options.sendTo, log.Default())
 		if err != nil {
 			log.Fatal(err)
 		}
-		config.Name, config.Send, finishSending = *name, courier.send, courier.finish
+		config.Name, config.Send, finishSending = options.name, courier.send, courier.finish
 	}
 
 	ctx, stop := signal.NotifyContext(context.Background(), stopSignals()...)
 	defer stop()
-	listener, err := net.Listen("tcp", *address)
+	listener, err := net.Listen("tcp", options.address)
 	if err != nil {
 		log.Fatal(err)
 	}
@@ -93,27 +60,6 @@ func main() {
 	}
 }
 
-// flag.Parse stops at the first word that isn't an option, and keeps only the last value of each option.
-func checkNothingWasIgnored() error {
-	if flag.NArg() > 0 {
-		return fmt.Errorf("%q is neither an option nor an option's value", flag.Arg(0))
-	}
-
-	again := flag.NewFlagSet("", flag.ContinueOnError)
-	again.SetOutput(io.Discard)
-	given := map[string]string{}
-	flag.VisitAll(func(option *flag.Flag) {
-		again.Func(option.Name, "", func(value string) error {
-			if earlier, isRepeat := given[option.Name]; isRepeat && earlier != value {
-				return fmt.Errorf("it was already given as %q", earlier)
-			}
-			given[option.Name] = value
-			return nil
-		})
-	})
-	return again.Parse(os.Args[1:])
-}
-
 func stopSignals() []os.Signal {
 	signals := []os.Signal{os.Interrupt, syscall.SIGTERM}
 	// Asking for a hangup would undo nohup.
@@ -121,11 +67,6 @@ func stopSignals() []os.Signal {
 		signals = append(signals, syscall.SIGHUP)
 	}
 	return signals
-}
-
-func wasGiven(name string) (found bool) {
-	flag.Visit(func(given *flag.Flag) { found = found || given.Name == name })
-	return found
 }
 
 // run collects until ctx ends or something fails. Either way, it then waits for the requests in progress,
