@@ -8,7 +8,8 @@ import ./src/outbox { Outbox }
 import ./src/panes { Pane }
 import ./src/parcels { Parcel, Refusal }
 import ./src/sources { Source, are_missing }
-import ./src/timeline { Report, Timeline, Watched, times_reported }
+import ./src/spans { Span }
+import ./src/timeline { Report, Timeline, times_reported }
 
 pub type Verdict = accepted | unknown_region | negative_time | too_late | too_early
 
@@ -269,8 +270,9 @@ fn Tracker.first_open_second(self, now: Moment) -> Int {
   now.seconds() - @timeline.config.max_lateness
 }
 
-fn Tracker.watched_by(self, now: Moment) -> Watched {
-  Watched { start: @started.micros().ceil_div(1_000_000), end: @first_open_second(now) }
+// Returns the seconds that it has watched from beginning to end, once the clock reads `now`.
+fn Tracker.watched_by(self, now: Moment) -> Span {
+  Span { start: @started.micros().ceil_div(1_000_000), end: @first_open_second(now) }
 }
 
 // The claims above are written in terms of these definitions.
@@ -312,8 +314,8 @@ spec fn Tracker.may_have_missed_some(self, report: Report) -> Bool {
 }
 
 // The seconds that began once the tracker had, and can't get any more measurements.
-spec fn Tracker.whole_seconds(self) -> Watched {
-  Watched {
+spec fn Tracker.whole_seconds(self) -> Span {
+  Span {
     start: (@started.micros() + 999_999).floor_div(1_000_000),
     end: @now.seconds() - @timeline.config.max_lateness,
   }

@@ -3,7 +3,7 @@ import ./measurements { Measurement }
 import ./panes { Pane, times_held }
 import ./parcels { Label, Run }
 import ./spans { Span }
-import ./timeline { Timeline, Watched }
+import ./timeline { Timeline }
 
 // What a parcel was written from.
 pub spec data Sent { label: Label, loads: Pane? }
@@ -34,12 +34,12 @@ pub fn Outbox.new(timeline: Timeline, run: Run, first_second: Int) -> Outbox {
   Outbox { run, next: first_second, bytes, first: proof_only(first_second) }
 }
 
-// Hands over the seconds before `until`, in order.
+// Hands over the seconds before `until`, in order. Just those in `watched` are marked whole.
 pub fn Outbox.send_before(
   edit self,
   until: Int,
   timeline: Timeline,
-  watched: Watched,
+  watched: Span,
   send: fn([u8]),
 ) {
   proved require @next <= until and (until <= watched.end or watched.end <= @next)
@@ -64,7 +64,7 @@ pub fn Outbox.send_before(
 }
 
 // Seconds that began before the sender did aren't whole, so they don't share with those that are.
-fn Outbox.send_quiet(edit self, until: Int, timeline: Timeline, watched: Watched, send: fn([u8])) {
+fn Outbox.send_quiet(edit self, until: Int, timeline: Timeline, watched: Span, send: fn([u8])) {
   proved require @next <= until and (until <= watched.end or watched.end <= @next)
   proved require every each in timeline.accepted { not @next <= each.second < until }
   proved require @is_right_for(timeline.accepted, watched)
@@ -81,7 +81,7 @@ fn Outbox.send_next(
   end: Int,
   loads: read Pane?,
   timeline: Timeline,
-  watched: Watched,
+  watched: Span,
   send: fn([u8]),
 ) {
   proved require @next < end
@@ -103,7 +103,7 @@ fn Outbox.send_next(
   @next = end
 }
 
-pub spec fn Outbox.is_right_for(self, accepted: [Measurement], watched: Watched) -> Bool {
+pub spec fn Outbox.is_right_for(self, accepted: [Measurement], watched: Span) -> Bool {
   every parcel in @sent {
     parcel.holds_its_share(accepted) and parcel.is_labeled_by(watched)
   }
@@ -120,7 +120,7 @@ spec fn Sent.holds_its_share(self, accepted: [Measurement]) -> Bool {
 }
 
 // It says truly of each of its seconds whether that was watched from beginning to end.
-spec fn Sent.is_labeled_by(self, watched: Watched) -> Bool {
+spec fn Sent.is_labeled_by(self, watched: Span) -> Bool {
   every second in @label.seconds.start..@label.seconds.end {
     @label.is_whole == (watched.start <= second < watched.end)
   }

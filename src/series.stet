@@ -5,6 +5,7 @@ import ./config { Window }
 import ./measurements { Measurement, during }
 import ./panes { Pane, PaneShape, are_in_order, find_or_insert, have_shape, held_by, times_held }
 import ./percentiles { Percentile }
+import ./spans { Span }
 import ./summary { Breakdown, break_down }
 
 // Windows end on multiples of the step in Unix time, so those of different collectors line up.
@@ -33,7 +34,7 @@ pub type Series {
   }
 
 // One window, or several empty ones in a row.
-pub data Closed { start: Int, end: Int, window_count: Int, breakdown: Breakdown }
+pub data Closed { seconds: Span, window_count: Int, breakdown: Breakdown }
 
 pub fn Series.new(window: Window, shape: PaneShape, first_second: Int) -> Series {
   require window.is_valid()
@@ -70,33 +71,32 @@ pub fn Series.has_unreported_loads(self) -> Bool {
 pub fn Series.close(edit self, until: Int, wanted: [Percentile]) -> Closed {
   require @end <= until
 
-  spec covered = during(old @rolled_in, result.start, result.end)
+  spec covered = during(old @rolled_in, result.seconds.start, result.seconds.end)
 
   claim result.breakdown.is_right_for(covered, @shape.region_count, wanted)
   claim result.window_count == 1 or (result.window_count > 1 and covered.size == 0)
-  claim result.start == old @end - @window.length
-  claim result.end == old @end + (result.window_count - 1) * @window.step
-  claim old @end <= result.end <= until and @end == result.end + @window.step
+  claim result.seconds.start == old @end - @window.length
+  claim result.seconds.end == old @end + (result.window_count - 1) * @window.step
+  claim old @end <= result.seconds.end <= until and @end == result.seconds.end + @window.step
   claim @window == old @window and @rolled_in == old @rolled_in and @shape == old @shape
 
   window_count = if @steps.is_empty() { (until - @end) / @window.step + 1 } else { 1 }
   closed = Closed {
-    start: @end - @window.length,
-    end: @end + (window_count - 1) * @window.step,
+    seconds: Span { start: @end - @window.length, end: @end + (window_count - 1) * @window.step },
     window_count,
     breakdown: break_down(@steps, @shape, wanted),
   }
 
-  proof holds_its_window(self, closed.end)
+  proof holds_its_window(self, closed.seconds.end)
   proof summary.breakdown_ignores_order(
     closed.breakdown,
     held_by(@steps),
-    during(@rolled_in, closed.start, closed.end),
+    during(@rolled_in, closed.seconds.start, closed.seconds.end),
     @shape.region_count,
     wanted,
   )
 
-  @end = closed.end + @window.step
+  @end = closed.seconds.end + @window.step
   next_start = @end - @window.length
   spec before = @steps
   @steps.retain(step => step.start >= next_start)

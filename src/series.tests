@@ -11,7 +11,7 @@ fn Series.add_load_at(edit self, start: Int) {
 // Returns the start, the end, the number of windows and the number of loads.
 fn Series.close_by(edit self, until: Int) -> (Int, Int, Int, Int) {
   closed = @close(until, [])
-  (closed.start, closed.end, closed.window_count, closed.breakdown.overall.count)
+  (closed.seconds.start, closed.seconds.end, closed.window_count, closed.breakdown.overall.count)
 }
 
 test "a load stays until the window has slid past it, and then the empty windows close together" {

@@ -25,9 +25,6 @@ pub data Report {
   breakdown: Breakdown,
 }
 
-// The seconds that were watched from beginning to end. A window that reaches outside is partial.
-pub data Watched { start: Int, end: Int }
-
 pub type Timeline {
   pub readonly config: Config,
   pub readonly shape: PaneShape,
@@ -151,11 +148,12 @@ pub fn Timeline.record_second(edit self, loads: Pane) {
   @accepted = proof_only(@accepted + loads.measurements)
 }
 
-// Closes the seconds before `until`, and the windows that they complete.
+// Closes the seconds before `until`, and the windows that they complete. `watched` has the seconds
+// that were watched from beginning to end, so a window that reaches outside it is partial.
 pub fn Timeline.close_before(
   edit self,
   until: Int,
-  watched: Watched,
+  watched: Span,
   sources: [Source],
   emit: fn(Report),
 ) {
@@ -177,13 +175,7 @@ pub fn Timeline.close_before(
 }
 
 // Closes every open second, the windows that end by `now`, and those with a load yet to report.
-pub fn Timeline.close_all(
-  edit self,
-  now: Int,
-  watched: Watched,
-  sources: [Source],
-  emit: fn(Report),
-) {
+pub fn Timeline.close_all(edit self, now: Int, watched: Span, sources: [Source], emit: fn(Report)) {
   proved require @is_remembered_by(sources)
 
   claim @config == old @config and @accepted == old @accepted
@@ -217,7 +209,7 @@ fn Timeline.roll_in_oldest(edit self) {
 fn Timeline.close_windows(
   edit self,
   until: Int,
-  watched: Watched,
+  watched: Span,
   sources: [Source],
   emit: fn(Report),
 ) {
@@ -243,7 +235,7 @@ fn Timeline.close_window(
   edit self,
   window: Size,
   until: Int,
-  watched: Watched,
+  watched: Span,
   sources: [Source],
   emit: fn(Report),
 ) {
@@ -258,13 +250,16 @@ fn Timeline.close_window(
 
   spec before = self
   closed = @all_series[window].close(until, @config.percentiles)
-  missing = missing_from(sources, Span { start: closed.start, end: closed.end })
+  seconds = closed.seconds
+  missing = missing_from(sources, seconds)
   report = Report {
     window,
-    start: closed.start,
-    end: closed.end,
+    start: seconds.start,
+    end: seconds.end,
     window_count: closed.window_count,
-    is_partial: closed.start < watched.start or closed.end > watched.end or not missing.is_empty(),
+    is_partial: seconds.start < watched.start
+      or seconds.end > watched.end
+      or not missing.is_empty(),
     missing,
     breakdown: closed.breakdown,
   }
@@ -310,7 +305,7 @@ pub spec fn Timeline.is_remembered_by(self, sources: [Source]) -> Bool {
 
 // Each report names its missing sources. Just those that have one, or reach outside the watched
 // seconds, are marked partial.
-pub spec fn are_marked(reports: [Report], watched: Watched, sources: [Source]) -> Bool {
+pub spec fn are_marked(reports: [Report], watched: Span, sources: [Source]) -> Bool {
   every report in reports {
     are_missing(report.missing, sources, report.start, report.end)
       and report.is_partial
