@@ -37,7 +37,7 @@ pub unique type Tracker {
   claim @sources.size == @timeline.config.sources.size
   claim every source in @sources {
     source.first_open() == @now.seconds() - @timeline.config.max_lateness
-      and source.taken.capacity == @timeline.config.most_stretches(@timeline.shape.capacity)
+      and source.taken.capacity == @timeline.config.most_places(@timeline.shape.capacity)
       and source.whole.reach == @timeline.config.max_lateness + 1 + @timeline.config.max_lead
   }
   claim every source in @sources {
@@ -87,7 +87,7 @@ fn new_sources(timeline: Timeline, first_second: Int) -> List<Source> {
   claim every source in result {
     source.labels.size == 0
       and source.first_open() == first_second
-      and source.taken.capacity == timeline.config.most_stretches(timeline.shape.capacity)
+      and source.taken.capacity == timeline.config.most_places(timeline.shape.capacity)
       and source.whole.reach == timeline.config.max_lateness + 1 + timeline.config.max_lead
   }
 

@@ -88,17 +88,17 @@ pub fn Config.histogram_capacity(self) -> Capacity fails ConfigError {
   capacity
 }
 
-// Returns how many stretches each source's ledger may have, given the histograms' capacity. A
+// Returns how many places each source's ledger may have, given the histograms' capacity. A
 // source's own charge covers one for each open second and a few more, and it gets an equal share of
 // what's spare. That includes a histogram, since no report is made while a parcel is being read.
 pub fn Config.ledger_capacity(self, capacity: Capacity) -> Int {
   require not @sources.is_empty()
   proved require @bytes_for(@most_panes(), capacity) <= @memory_limit
 
-  claim result == @most_stretches(capacity) and result >= @max_lateness + @max_lead + 4
+  claim result == @most_places(capacity) and result >= @max_lateness + @max_lead + 4
 
   spare = @memory_limit - Int(@peak_bytes(capacity)) + capacity * bucket_bytes
-  @open_seconds() + stretches_in_overhead + spare / @sources.size / stretch_bytes
+  @open_seconds() + places_in_overhead + spare / @sources.size / place_bytes
 }
 
 pub fn Config.open_seconds(self) -> Size { Int(@max_lateness) + 1 + Int(@max_lead) }
@@ -141,9 +141,9 @@ const name_overhead = 64
 const source_overhead = 512
 const source_bytes_per_second = 64
 
-// This is twice a stretch's size, to cover the blocks that a ledger has outgrown, and rounding.
-const stretch_bytes = 48
-const stretches_in_overhead = 3
+// This is twice a place's size, to cover the blocks that a ledger has outgrown, and rounding.
+const place_bytes = 48
+const places_in_overhead = 3
 
 // malloc rounds a block of 128 KB or more up to whole pages.
 const most_unpaged_buckets = 3200
@@ -230,9 +230,9 @@ spec fn Config.bytes_for_parcels(self) -> Int {
     + @sources.size * (512 + 64 * (@max_lateness + 1 + @max_lead))
 }
 
-// Past those that its source's charge covers, a stretch costs 48 bytes of what the rest leaves
+// Past those that its source's charge covers, a place costs 48 bytes of what the rest leaves
 // over.
-pub spec fn Config.most_stretches(self, capacity: Int) -> Int {
+pub spec fn Config.most_places(self, capacity: Int) -> Int {
   spare = @memory_limit - (@bytes_for(@most_panes(), capacity) - 40 * capacity)
   @max_lateness + @max_lead + 4 + spare / max(@sources.size, 1) / 48
 }

@@ -186,7 +186,7 @@ fn joined(a: Bucket, b: Bucket) -> Bucket {
 }
 
 // The room is reserved at once, since a list that grew by doubling would overshoot the memory
-// limit. The spare place is for the bucket that sets off a coarsening.
+// limit. The spare room is for the bucket that sets off a coarsening.
 fn empty_buckets(capacity: Capacity) -> List<Bucket> {
   var buckets = List<Bucket>()
   buckets.reserve_exact(capacity + 1)

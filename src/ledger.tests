@@ -1,5 +1,3 @@
-import ./spans { Span }
-
 type Few = Int where 0 <= it < 3
 type Second = Int where 0 <= it < 12
 
@@ -7,7 +5,7 @@ fn label(run: Run, start: Int, end: Int) -> Label {
   Label { run, seconds: Span { start, end }, is_whole: true }
 }
 
-test "a ledger agrees with a set of each run's seconds, in as few stretches as can be" (
+test "a ledger agrees with a set of each run's seconds, in as few places as can be" (
   offers: List<(Few, Second, Few)>,
 ) {
   var ledger = Ledger.new(99, 0), taken = Set<(Run, Int)>()
@@ -20,7 +18,7 @@ test "a ledger agrees with a set of each run's seconds, in as few stretches as c
 
     ledger.add(offer)
     for second in seconds { taken.add((run, second)) }
-    expect ledger.stretches.size == taken.count(each => not taken.has((each.0, each.1 + 1)))
+    expect ledger.places.size == taken.count(each => not taken.has((each.0, each.1 + 1)))
   }
 }
 
@@ -30,10 +28,10 @@ test "a run is forgotten once its last second has closed" {
   ledger.forget_before(4)
   expect ledger.has_any(label(2, 4, 5))
   ledger.forget_before(5)
-  expect ledger.stretches == [Stretch { run: 1, start: 3, end: 6 }]
+  expect ledger.places == [Place { run: 1, seconds: Span { start: 3, end: 6 } }]
 }
 
-test "a full ledger only has room for seconds that join a stretch of their run" {
+test "a full ledger only has room for seconds that join a place of their run" {
   var ledger = Ledger.new(2, 0)
   for each in [label(1, 3, 5), label(2, 6, 8)] {
     expect ledger.has_room_for(each)

@@ -1,4 +1,4 @@
-// A pane holds each region's loads for one stretch of time: a second, or one step of a window.
+// A pane holds each region's loads for one span of time: a second, or one step of a window.
 import ./grid { Precision }
 import ./growth { room_to_reserve }
 import ./histogram { Bucket, Capacity, Count, Histogram, Load, fits_cell, stand_ins }
@@ -75,7 +75,7 @@ pub fn Pane.merge(edit self, other: Pane) {
 }
 
 // Returns the position of the pane that begins at `start`, in a list that's in order of time and
-// never has more than `most`. Panes are only made once they're needed, so a quiet stretch costs
+// never has more than `most`. Panes are only made once they're needed, so a quiet period costs
 // neither time nor memory.
 pub fn find_or_insert(edit panes: List<Pane>, start: Int, shape: PaneShape, most: Int) -> Size {
   proved require are_in_order(panes) and have_shape(panes, shape)

@@ -1,4 +1,4 @@
-// Stretches of whole seconds, and sets of those.
+// Spans of whole seconds, and sets of those.
 import ./growth { room_to_reserve }
 
 // The seconds from `start` up to, but not including, `end`, in Unix time.
