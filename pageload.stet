@@ -45,10 +45,8 @@ pub unique type Tracker {
       label.seconds.end - 1 <= @now.seconds() + @timeline.config.max_lead
     }
   }
-  claim every second in @timeline.open_seconds {
-    -Int(@timeline.config.max_lateness)
-      <= second.start - @now.seconds()
-      <= @timeline.config.max_lead
+  claim every pane in @timeline.open_panes {
+    -Int(@timeline.config.max_lateness) <= pane.start - @now.seconds() <= @timeline.config.max_lead
   }
   // A sender has sent each second that has closed, and no other, with all of its measurements.
   claim (@outbox is not none) == (@timeline.config.name.size > 0)
@@ -197,17 +195,17 @@ fn Tracker.take_parcel(edit self, parcel: Parcel) fails Refusal {
   if seconds.end - 1 > @now.seconds() + @timeline.config.max_lead { fail :too_early }
   if @sources[parcel.source].is_repeat(parcel.label) { fail :repeat }
   if not @sources[parcel.source].taken.has_room_for(parcel.label) { fail :no_room }
-  if parcel.loads is some(second) and not @can_add_up(second) { fail :no_room }
+  if parcel.loads is some(loads) and not @can_add_up(loads) { fail :no_room }
 
   @sources[parcel.source].accept(parcel.label)
-  if parcel.loads is some(second) { @timeline.record_second(second) }
+  if parcel.loads is some(loads) { @timeline.record_pane(loads) }
 }
 
-fn Tracker.can_add_up(self, second: Pane) -> Bool {
-  claim result != @would_overflow(second)
+fn Tracker.can_add_up(self, loads: Pane) -> Bool {
+  claim result != @would_overflow(loads)
 
-  second.received
-    <= parcels.most_loads_in_a_second(@timeline.config) - @timeline.received_in(second.start)
+  loads.received
+    <= parcels.most_loads_in_a_second(@timeline.config) - @timeline.received_in(loads.start)
 }
 
 // Moves the clock, and reports each window that can't get any more measurements. Reports are handed
@@ -247,7 +245,7 @@ export fn Tracker.finish(take self, emit: fn(Report)) {
 export fn Tracker.finish_and_send(take self, emit: fn(Report), send: fn([u8])) {
   (now, watched) = (@now.seconds(), @watched_by(@now))
   var timeline = take @timeline, sender = take @outbox
-  if edit sender is some(outbox) and timeline.open_seconds.last() is some(newest) {
+  if edit sender is some(outbox) and timeline.open_panes.last() is some(newest) {
     outbox.send_before(newest.start + 1, timeline, watched, send)
   }
 
@@ -300,7 +298,7 @@ spec fn Tracker.is_right_verdict(self, measurement: Measurement, verdict: Verdic
 // 2^62.
 spec fn Tracker.would_overflow(self, loads: Pane) -> Bool {
   most = (1 << 62) / max(@timeline.config.windows.map(window => window.length).max() else 1, 1)
-  loads.received > most or any open in @timeline.open_seconds {
+  loads.received > most or any open in @timeline.open_panes {
     open.start == loads.start and open.received + loads.received > most
   }
 }

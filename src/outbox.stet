@@ -43,20 +43,20 @@ pub fn Outbox.send_before(
   send: fn([u8]),
 ) {
   proved require @next <= until and (until <= watched.end or watched.end <= @next)
-  proved require every second in timeline.open_seconds { second.start >= @next }
+  proved require every pane in timeline.open_panes { pane.start >= @next }
   proved require timeline.is_open_from(@next) and @is_right_for(timeline.accepted, watched)
 
   claim @next == until and @first == old @first and @is_right_for(timeline.accepted, watched)
 
-  for at, second in timeline.open_seconds {
+  for at, pane in timeline.open_panes {
     // The panes that have been sent are just those before this one.
-    invariant every i, pane in timeline.open_seconds { (pane.start < @next) == (i < at) }
+    invariant every i, each in timeline.open_panes { (each.start < @next) == (i < at) }
 
-    if second.start >= until { break }
-    proof is_quiet(timeline, old @next, @next, second.start)
-    @send_quiet(second.start, timeline, watched, send)
+    if pane.start >= until { break }
+    proof is_quiet(timeline, old @next, @next, pane.start)
+    @send_quiet(pane.start, timeline, watched, send)
     proof has_its_second(timeline, old @next, at)
-    @send_next(second.start + 1, second, timeline, watched, send)
+    @send_next(pane.start + 1, pane, timeline, watched, send)
   }
 
   proof is_quiet(timeline, old @next, @next, until)
@@ -128,16 +128,16 @@ spec fn Sent.is_labeled_by(self, watched: Span) -> Bool {
 
 proof fn is_quiet(timeline: Timeline, first_open: Int, start: Int, end: Int) {
   require timeline.is_open_from(first_open), first_open <= start
-  require every pane in timeline.open_seconds { not start <= pane.start < end }
+  require every pane in timeline.open_panes { not start <= pane.start < end }
 
   claim every each in timeline.accepted { not start <= each.second < end }
 }
 
 proof fn has_its_second(timeline: Timeline, first_open: Int, at: Int) {
-  require timeline.is_open_from(first_open), 0 <= at < timeline.open_seconds.size
-  require timeline.open_seconds[at].start >= first_open
+  require timeline.is_open_from(first_open), 0 <= at < timeline.open_panes.size
+  require timeline.open_panes[at].start >= first_open
 
-  spec pane = timeline.open_seconds[at]
+  spec pane = timeline.open_panes[at]
 
   claim every each: Measurement {
     pane.measurements.count_of(each)
@@ -145,6 +145,6 @@ proof fn has_its_second(timeline: Timeline, first_open: Int, at: Int) {
   }
 
   prove every each: Measurement {
-    each.second != pane.start or times_held(timeline.open_seconds.without(at), each) == 0
+    each.second != pane.start or times_held(timeline.open_panes.without(at), each) == 0
   }
 }

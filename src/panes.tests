@@ -11,9 +11,9 @@ test "panes stay in order, with one for each start" {
 }
 
 test "merging keeps the regions apart" {
-  var minute = Pane.new(0, two_regions), second = Pane.new(7, two_regions)
-  second.record(Measurement { second: 7, region: 1, nanoseconds: 300 })
-  minute.merge(second)
-  minute.merge(second)
-  expect minute.regions.map(loads => loads.count()) == [0, 2]
+  var minute = Pane.new(0, two_regions), loads = Pane.new(7, two_regions)
+  loads.record(Measurement { second: 7, region: 1, nanoseconds: 300 })
+  minute.merge(loads)
+  minute.merge(loads)
+  expect minute.regions.map(histogram => histogram.count()) == [0, 2]
 }

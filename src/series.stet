@@ -45,17 +45,17 @@ pub fn Series.new(window: Window, shape: PaneShape, first_second: Int) -> Series
   Series { window, shape, end: first_second.round_down(window.step) + window.step }
 }
 
-// Adds a second, once the windows that end before it have been closed.
-pub fn Series.roll_in(edit self, second: Pane) {
-  require @end - @window.step <= second.start < @end
-  proved require second.lasts(1)
+// Adds one second's loads, once the windows that end before it have been closed.
+pub fn Series.roll_in(edit self, loads: Pane) {
+  require @end - @window.step <= loads.start < @end
+  proved require loads.lasts(1)
 
-  claim @rolled_in == old @rolled_in + second.measurements
+  claim @rolled_in == old @rolled_in + loads.measurements
   claim @window == old @window and @end == old @end and @shape == old @shape
 
   at = find_or_insert(edit @steps, @end - @window.step, @shape, @window.length / @window.step)
-  @steps[at].merge(second)
-  @rolled_in = proof_only(@rolled_in + second.measurements)
+  @steps[at].merge(loads)
+  @rolled_in = proof_only(@rolled_in + loads.measurements)
 }
 
 // Only the newest step hasn't been part of an earlier window.

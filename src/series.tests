@@ -3,9 +3,9 @@ import ./measurements { Measurement }
 const one_region = PaneShape { region_count: 1, capacity: 64 }
 
 fn Series.add_load_at(edit self, start: Int) {
-  var second = Pane.new(start, one_region)
-  second.record(Measurement { second: start, region: 0, nanoseconds: 100 })
-  @roll_in(second)
+  var loads = Pane.new(start, one_region)
+  loads.record(Measurement { second: start, region: 0, nanoseconds: 100 })
+  @roll_in(loads)
 }
 
 // Returns the start, the end, the number of windows and the number of loads.

@@ -15,7 +15,7 @@ pub type SecondSet {
   pub readonly first: ProofOnly<Int>,
 }
   claim every span in @spans {
-    is_run_of(span, @added) and @first <= span.end <= @first + @reach
+    is_maximal_in(span, @added) and @first <= span.end <= @first + @reach
   }
   claim every second: Int {
     if second + 1 >= @first and is_in(second, @added) { is_in(second, @spans) }
@@ -84,7 +84,7 @@ pub spec fn is_in(second: Int, spans: [Span]) -> Bool {
 }
 
 // All of its seconds were added, and neither of those beside it was.
-spec fn is_run_of(span: Span, added: [Span]) -> Bool {
+spec fn is_maximal_in(span: Span, added: [Span]) -> Bool {
   span.start < span.end
     and not is_in(span.start - 1, added)
     and not is_in(span.end, added)

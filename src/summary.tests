@@ -4,11 +4,11 @@ const three_regions = PaneShape { region_count: 3, capacity: 64 }
 const median = 500_000
 
 test "regions that each have too few loads can have enough together" {
-  var first = Pane.new(0, three_regions), second = Pane.new(1, three_regions)
-  first.record(Measurement { second: 0, region: 0, nanoseconds: 100 })
-  second.record(Measurement { second: 1, region: 2, nanoseconds: 900, timed_out: true })
+  var earlier = Pane.new(0, three_regions), later = Pane.new(1, three_regions)
+  earlier.record(Measurement { second: 0, region: 0, nanoseconds: 100 })
+  later.record(Measurement { second: 1, region: 2, nanoseconds: 900, timed_out: true })
 
-  breakdown = break_down([first, second], three_regions, [median])
+  breakdown = break_down([earlier, later], three_regions, [median])
   expect breakdown.regions.map(each => (each.count, each.timeouts)) == [(1, 0), (0, 0), (1, 1)]
   expect breakdown.regions.all(region => region.estimates == [:too_few(2)])
   expect breakdown.overall == Summary {

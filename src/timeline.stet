@@ -29,7 +29,7 @@ pub type Timeline {
   pub readonly config: Config,
   pub readonly shape: PaneShape,
   // A pane for each second that has loads and can still get more, oldest first.
-  pub readonly open_seconds: List<Pane> = [],
+  pub readonly open_panes: List<Pane> = [],
   // One for each window in the Config.
   pub readonly all_series: List<Series>,
   // The earliest second that it could ever take a measurement for.
@@ -39,21 +39,19 @@ pub type Timeline {
   pub readonly reported: ProofOnly<List<Report>> = proof_only([]),
 }
   claim @shape.region_count == @config.region_count
-  claim are_in_order(@open_seconds) and have_shape(@open_seconds, @shape)
-  claim every second in @open_seconds {
-    second.lasts(1) and is_near(second.start, @open_seconds, @config)
-  }
+  claim are_in_order(@open_panes) and have_shape(@open_panes, @shape)
+  claim every pane in @open_panes { pane.lasts(1) and is_near(pane.start, @open_panes, @config) }
   claim @config.bytes_for(@config.most_panes(), @shape.capacity) <= @config.memory_limit
   claim @all_series.size == @config.windows.size and every at, series in @all_series {
     series.window == @config.windows[at] and series.shape == @shape
   }
   claim every series in @all_series {
-    every second in @open_seconds { second.start >= series.closed_until() }
+    every pane in @open_panes { pane.start >= series.closed_until() }
   }
   // A measurement is either in an open second or has gone on to every series, and never both.
   claim every series in @all_series {
     every each: Measurement {
-      @accepted.count_of(each) == times_held(@open_seconds, each) + series.rolled_in.count_of(each)
+      @accepted.count_of(each) == times_held(@open_panes, each) + series.rolled_in.count_of(each)
     }
   }
   claim every report in @reported {
@@ -78,7 +76,7 @@ pub type Timeline {
 pub proof fn stays_within_its_limit(timeline: Timeline) {
   claim timeline.config.bytes_for(timeline.pane_count(), timeline.shape.capacity)
     <= timeline.config.memory_limit
-  claim have_shape(timeline.open_seconds, timeline.shape)
+  claim have_shape(timeline.open_panes, timeline.shape)
   claim every series in timeline.all_series { have_shape(series.steps, timeline.shape) }
 
   panes_are_few(timeline)
@@ -90,7 +88,7 @@ pub fn Timeline.new(config: Config, first_second: Int) -> Timeline fails ConfigE
     result.config == config
       and result.first_second == first_second
       and result.accepted.size == 0
-      and result.open_seconds.size == 0
+      and result.open_panes.size == 0
       and every series in result.all_series { series.closed_until() <= first_second < series.end }
   }
 
@@ -102,49 +100,48 @@ pub fn Timeline.new(config: Config, first_second: Int) -> Timeline fails ConfigE
 pub fn Timeline.record(edit self, measurement: Measurement) {
   proved require every series in @all_series { measurement.second >= series.closed_until() }
   proved require measurement.second >= @first_second
-  proved require is_near(measurement.second, @open_seconds, @config)
+  proved require is_near(measurement.second, @open_panes, @config)
 
   claim @accepted == old @accepted + [measurement]
   claim every first: Int {
     if (old self).is_open_from(first) { @is_open_from(first) }
   }
 
-  claim identical(self, Timeline { ..old self, open_seconds: @open_seconds, accepted: @accepted })
-  claim every second in @open_seconds {
-    second.start == measurement.second
-      or any earlier in old @open_seconds { earlier.start == second.start }
+  claim identical(self, Timeline { ..old self, open_panes: @open_panes, accepted: @accepted })
+  claim every pane in @open_panes {
+    pane.start == measurement.second
+      or any earlier in old @open_panes { earlier.start == pane.start }
   }
 
-  at = find_or_insert(edit @open_seconds, measurement.second, @shape, @config.open_seconds())
-  @open_seconds[at].record(measurement)
+  at = find_or_insert(edit @open_panes, measurement.second, @shape, @config.open_seconds())
+  @open_panes[at].record(measurement)
   @accepted = proof_only(@accepted + [measurement])
 }
 
 // Returns how many loads have come in parcels for an open second.
 pub fn Timeline.received_in(self, second: Int) -> Int {
-  at = @open_seconds.partition_point(pane => pane.start < second)
-  if @open_seconds.get(at) is some(pane) and pane.start == second { pane.received } else { 0 }
+  at = @open_panes.partition_point(pane => pane.start < second)
+  if @open_panes.get(at) is some(pane) and pane.start == second { pane.received } else { 0 }
 }
 
 // Adds the loads that another tracker had in one second.
-pub fn Timeline.record_second(edit self, loads: Pane) {
+pub fn Timeline.record_pane(edit self, loads: Pane) {
   proved require every series in @all_series { loads.start >= series.closed_until() }
   proved require loads.start >= @first_second and loads.lasts(1)
-  proved require is_near(loads.start, @open_seconds, @config)
+  proved require is_near(loads.start, @open_panes, @config)
 
   claim @accepted == old @accepted + loads.measurements
   claim every first: Int {
     if (old self).is_open_from(first) { @is_open_from(first) }
   }
 
-  claim identical(self, Timeline { ..old self, open_seconds: @open_seconds, accepted: @accepted })
-  claim every second in @open_seconds {
-    second.start == loads.start
-      or any earlier in old @open_seconds { earlier.start == second.start }
+  claim identical(self, Timeline { ..old self, open_panes: @open_panes, accepted: @accepted })
+  claim every pane in @open_panes {
+    pane.start == loads.start or any earlier in old @open_panes { earlier.start == pane.start }
   }
 
-  at = find_or_insert(edit @open_seconds, loads.start, @shape, @config.open_seconds())
-  @open_seconds[at].merge(loads)
+  at = find_or_insert(edit @open_panes, loads.start, @shape, @config.open_seconds())
+  @open_panes[at].merge(loads)
   @accepted = proof_only(@accepted + loads.measurements)
 }
 
@@ -161,13 +158,13 @@ pub fn Timeline.close_before(
 
   claim @has_closed_no_further(old self, until)
   claim every series in @all_series { series.end > until }
-  claim every second in @open_seconds { second.start >= until }
-  claim is_end_of(@open_seconds, old @open_seconds)
+  claim every pane in @open_panes { pane.start >= until }
+  claim is_end_of(@open_panes, old @open_panes)
   claim if (old self).is_open_from(until) { @is_open_from(until) }
   claim if are_marked(old @reported, watched, sources) { are_marked(@reported, watched, sources) }
 
-  while not @open_seconds.is_empty() and @open_seconds[0].start < until {
-    @close_windows(@open_seconds[0].start, watched, sources, emit)
+  while not @open_panes.is_empty() and @open_panes[0].start < until {
+    @close_windows(@open_panes[0].start, watched, sources, emit)
     @roll_in_oldest()
   }
 
@@ -183,7 +180,7 @@ pub fn Timeline.close_all(edit self, now: Int, watched: Span, sources: [Source],
   claim if are_marked(old @reported, watched, sources) { are_marked(@reported, watched, sources) }
 
   var until = now
-  if @open_seconds.last() is some(newest) { until = max(until, newest.start + 1) }
+  if @open_panes.last() is some(newest) { until = max(until, newest.start + 1) }
   @close_before(until, watched, sources, emit)
 
   for window in 0..@all_series.size {
@@ -196,14 +193,14 @@ pub fn Timeline.close_all(edit self, now: Int, watched: Span, sources: [Source],
 }
 
 fn Timeline.roll_in_oldest(edit self) {
-  claim identical(@open_seconds, (old @open_seconds)[1..]) and @first_second == old @first_second
+  claim identical(@open_panes, (old @open_panes)[1..]) and @first_second == old @first_second
   claim @config == old @config
     and @accepted == old @accepted
     and identical(@reported, old @reported)
   claim every at, series in @all_series { series.end == (old @all_series)[at].end }
 
-  second = @open_seconds.remove(0)
-  for edit series in @all_series { series.roll_in(second) }
+  oldest = @open_panes.remove(0)
+  for edit series in @all_series { series.roll_in(oldest) }
 }
 
 fn Timeline.close_windows(
@@ -213,10 +210,10 @@ fn Timeline.close_windows(
   sources: [Source],
   emit: fn(Report),
 ) {
-  proved require every second in @open_seconds { second.start >= until }
+  proved require every pane in @open_panes { pane.start >= until }
   proved require @is_remembered_by(sources)
 
-  claim @has_closed_no_further(old self, until) and identical(@open_seconds, old @open_seconds)
+  claim @has_closed_no_further(old self, until) and identical(@open_panes, old @open_panes)
   claim every series in @all_series { series.end > until }
   claim if are_marked(old @reported, watched, sources) { are_marked(@reported, watched, sources) }
 
@@ -239,10 +236,10 @@ fn Timeline.close_window(
   sources: [Source],
   emit: fn(Report),
 ) {
-  proved require every second in @open_seconds { second.start >= until }
+  proved require every pane in @open_panes { pane.start >= until }
   proved require @is_remembered_by(sources)
 
-  claim @has_closed_no_further(old self, until) and identical(@open_seconds, old @open_seconds)
+  claim @has_closed_no_further(old self, until) and identical(@open_panes, old @open_panes)
   claim every at, series in @all_series { at == window or identical(series, (old @all_series)[at]) }
   claim @all_series[window].closed_until() >= (old @all_series)[window].end
   claim @all_series[window].rolled_in == (old @all_series)[window].rolled_in
@@ -292,7 +289,7 @@ pub spec fn Report.is_right_for(self, accepted: [Measurement], config: Config) -
 // Every accepted measurement from `first_open` on is still in an open second.
 pub spec fn Timeline.is_open_from(self, first_open: Int) -> Bool {
   every each: Measurement {
-    each.second < first_open or times_held(@open_seconds, each) == @accepted.count_of(each)
+    each.second < first_open or times_held(@open_panes, each) == @accepted.count_of(each)
   }
 }
 
@@ -330,12 +327,12 @@ pub spec fn Timeline.has_reported_everything(self) -> Bool {
 }
 
 pub spec fn Timeline.pane_count(self) -> Int {
-  @open_seconds.size + @all_series.sum(series => series.steps.size)
+  @open_panes.size + @all_series.sum(series => series.steps.size)
 }
 
-pub spec fn is_near(second: Int, open_seconds: [Pane], config: Config) -> Bool {
+pub spec fn is_near(second: Int, open_panes: [Pane], config: Config) -> Bool {
   reach = config.max_lateness + config.max_lead
-  every open in open_seconds { second - reach <= open.start <= second + reach }
+  every open in open_panes { second - reach <= open.start <= second + reach }
 }
 
 // Windows may have closed since `before`, but none that ends after `until`.

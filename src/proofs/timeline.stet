@@ -3,7 +3,7 @@ part of timeline
 
 proof fn nothing_is_still_open(timeline: Timeline, window: Int, start: Int, end: Int) {
   require 0 <= window < timeline.all_series.size
-  require every second in timeline.open_seconds { second.start >= end }
+  require every pane in timeline.open_panes { pane.start >= end }
 
   claim is_permutation(
     during(timeline.all_series[window].rolled_in, start, end),
@@ -11,12 +11,12 @@ proof fn nothing_is_still_open(timeline: Timeline, window: Int, start: Int, end:
   )
 
   prove every each: Measurement {
-    each.second >= end or times_held(timeline.open_seconds, each) == 0
+    each.second >= end or times_held(timeline.open_panes, each) == 0
   }
 }
 
 proof fn closed_means_reported(timeline: Timeline) {
-  require timeline.open_seconds.size == 0
+  require timeline.open_panes.size == 0
   require every series in timeline.all_series {
     every each in series.rolled_in { each.second < series.closed_until() }
   }
@@ -50,7 +50,7 @@ proof fn closed_second_is_reported(timeline: Timeline, at: Int, second: Int) {
 proof fn panes_are_few(timeline: Timeline) {
   claim timeline.pane_count() <= timeline.config.most_panes()
 
-  if timeline.open_seconds.size > 0 { starts_are_apart(timeline.open_seconds, 1) }
+  if timeline.open_panes.size > 0 { starts_are_apart(timeline.open_panes, 1) }
   prove every series in timeline.all_series { series.steps.size <= series.window.step_count() } by {
     steps_are_few(series)
   }
