@@ -34,35 +34,24 @@ pub unique type Tracker {
   claim every report in @timeline.reported {
     are_missing(report.missing, @sources, report.start, report.end)
   }
-  claim @sources.size == @timeline.config.sources.size
+  claim are_set_up_for(@sources, @timeline, @first_open())
   claim every source in @sources {
-    source.first_open() == @now.seconds() - @timeline.config.max_lateness
-      and source.taken.capacity == @timeline.config.most_places(@timeline.shape.capacity)
-      and source.whole.reach == @timeline.config.max_lateness + 1 + @timeline.config.max_lead
+    every label in source.labels { label.seconds.end - 1 <= @last_open() }
   }
-  claim every source in @sources {
-    every label in source.labels {
-      label.seconds.end - 1 <= @now.seconds() + @timeline.config.max_lead
-    }
-  }
-  claim every pane in @timeline.open_panes {
-    -Int(@timeline.config.max_lateness) <= pane.start - @now.seconds() <= @timeline.config.max_lead
-  }
+  claim every pane in @timeline.open_panes { @first_open() <= pane.start <= @last_open() }
   // A sender has sent each second that has closed, and no other, with all of its measurements.
   claim (@outbox is not none) == (@timeline.config.name.size > 0)
   claim if @outbox is some(outbox) {
     outbox.first == @timeline.first_second
       and outbox.run == @started.micros()
-      and outbox.next == @now.seconds() - @timeline.config.max_lateness
+      and outbox.next == @first_open()
       and outbox.is_right_for(@timeline.accepted, @whole_seconds())
   }
   claim @outbox is none or @sources.size == 0
-  claim @timeline.is_open_from(@now.seconds() - @timeline.config.max_lateness)
+  claim @timeline.is_open_from(@first_open())
   claim @started <= @now
   claim @timeline.first_second == @started.seconds() - @timeline.config.max_lateness
-  claim every series in @timeline.all_series {
-    series.closed_until() <= @now.seconds() - @timeline.config.max_lateness < series.end
-  }
+  claim every series in @timeline.all_series { series.closed_until() <= @first_open() < series.end }
 
 export fn Tracker.new(config: Config, now: Moment) -> Tracker fails ConfigError {
   claim succeeds == config.is_usable()
@@ -81,13 +70,8 @@ export fn Tracker.new(config: Config, now: Moment) -> Tracker fails ConfigError 
 }
 
 fn new_sources(timeline: Timeline, first_second: Int) -> List<Source> {
-  claim result.size == timeline.config.sources.size
-  claim every source in result {
-    source.labels.size == 0
-      and source.first_open() == first_second
-      and source.taken.capacity == timeline.config.most_places(timeline.shape.capacity)
-      and source.whole.reach == timeline.config.max_lateness + 1 + timeline.config.max_lead
-  }
+  claim are_set_up_for(result, timeline, first_second)
+  claim every source in result { source.labels.size == 0 }
 
   if timeline.config.sources.is_empty() { return [] }
   capacity = timeline.config.ledger_capacity(timeline.shape.capacity)
@@ -187,7 +171,7 @@ fn Tracker.take_parcel(edit self, parcel: Parcel) fails Refusal {
   proof ledger.one_run_needs_little(
     @sources[parcel.source].taken,
     parcel.label.run,
-    @now.seconds() + @timeline.config.max_lead + 1,
+    @last_open() + 1,
   )
 
   seconds = parcel.label.seconds
@@ -275,6 +259,22 @@ fn Tracker.watched_by(self, now: Moment) -> Span {
 
 // The claims above are written in terms of these definitions.
 
+// The first and last seconds that can get measurements. The code works these out for itself, so
+// that a slip there can't change the claims with it.
+spec fn Tracker.first_open(self) -> Int { @now.seconds() - @timeline.config.max_lateness }
+spec fn Tracker.last_open(self) -> Int { @now.seconds() + @timeline.config.max_lead }
+
+// There's one for each source in the Config. Each keeps track of the open seconds, and has its
+// share of the memory for that.
+spec fn are_set_up_for(sources: [Source], timeline: Timeline, first_open: Int) -> Bool {
+  config = timeline.config
+  sources.size == config.sources.size and every source in sources {
+    source.first_open() == first_open
+      and source.taken.capacity == config.most_places(timeline.shape.capacity)
+      and source.whole.reach == config.max_lateness + 1 + config.max_lead
+  }
+}
+
 spec fn Tracker.should_accept(self, measurement: Measurement) -> Bool {
   config = @timeline.config
   0 <= measurement.region < config.region_count
@@ -313,10 +313,7 @@ spec fn Tracker.may_have_missed_some(self, report: Report) -> Bool {
 
 // The seconds that began once the tracker had, and can't get any more measurements.
 spec fn Tracker.whole_seconds(self) -> Span {
-  Span {
-    start: (@started.micros() + 999_999).floor_div(1_000_000),
-    end: @now.seconds() - @timeline.config.max_lateness,
-  }
+  Span { start: (@started.micros() + 999_999).floor_div(1_000_000), end: @first_open() }
 }
 
 // No measurement, whatever its timestamp, moves the clock or closes a window.
