@@ -122,49 +122,82 @@ fn Config.check_names(self) fails ConfigError {
 fn capacity_with(more_bytes: Int) -> Capacity {
   require more_bytes >= 0
 
-  small = min(grid.coarsest_cell_count + more_bytes / bucket_bytes, most_unpaged_buckets)
-  paged = grid.coarsest_cell_count + (more_bytes - page_bytes) / bucket_bytes
-  min(max(small, paged), grid.finest_cell_count)
+  small = min(grid.coarsest_cell_count + more_bytes / bucket_bytes, most_small_buckets)
+  large = grid.coarsest_cell_count + (more_bytes - large_histogram_margin) / bucket_bytes
+  min(max(small, large), grid.finest_cell_count)
 }
 
 pub fn Window.is_valid(self) -> Bool { 0 < @step <= @length and @length % @step == 0 }
 
+// These are the charges: the bytes that each thing counts for against the memory limit. They decide
+// the smallest limits, the stated errors and each source's places, so a caller would notice any
+// change. The Go tests check that together they cover what's really allocated.
+//
+// A large block has 64 bytes of headers, half from Stet's heap and half from go/pool.c. The heap
+// rounds a small block up instead, and cuts it from a chunk that has room for more.
+
+// A bucket is five Ints.
 const bucket_bytes = 40
 
-// These are generous, to cover the allocator's overhead and the spare room in lists. The Go tests
-// check them against what's really allocated.
+// A histogram's own fields, its block's headers and its share of the pane that it's in.
 const histogram_overhead = 256
+
+// A histogram with more buckets than this is charged a margin, which nothing is stored in. An
+// earlier allocator needed it, and it stays because the stated errors and places depend on it.
+const most_small_buckets = 3200
+const large_histogram_margin = 4096
+
+// A window's settings, its series, and the block that lists its steps.
 const window_overhead = 256
+
+// An estimate is 24 bytes. The rest is for the room that the heap takes around a short list of
+// them.
 const estimate_bytes = 64
+
+// A summary's own fields are 48 bytes, and its list of estimates may have a block's headers.
+const summary_overhead = 128
+
+// The tracker's own fields, the heap's first chunks, and the rest of the pool's last page.
 const tracker_overhead = 4096
+
+// A parcel's label and checksum, and the blocks for the parcel and for the lists of names.
+const parcel_frame_overhead = 4096
+
+// A name's entry in the settings, and the numbers that go with it in a parcel.
 const name_overhead = 64
+
+// A sender holds a name twice, in its settings and in a parcel. It's charged once more for the room
+// that the heap takes around the first of those, which for a short name grows with its size.
+const copies_of_a_name = 3
+
+// A source's own fields, its lists' blocks, its entry in a report's `missing`, and a few places.
 const source_overhead = 512
-const source_bytes_per_second = 64
+const places_in_overhead = 3
 
 // This is twice a place's size, to cover the blocks that a ledger has outgrown, and rounding.
 const place_bytes = 48
-const places_in_overhead = 3
 
-// malloc rounds a block of 128 KB or more up to whole pages.
-const most_unpaged_buckets = 3200
-const page_bytes = 4096
+// For each open second, a source has a place, and 16 bytes for the spans that it sent whole.
+const source_bytes_per_second = 64
 
-// Returns the most memory that a tracker can use, including the one report that it's making.
+// Returns the most memory that a tracker can use, including the one report that it's making. That
+// has a summary for each region and one overall. A histogram has room for one bucket more than its
+// capacity, which is the one that sets off a coarsening.
 fn Config.peak_bytes(self, capacity: Capacity) -> i128 {
   claim result == @bytes_for(@most_panes(), capacity)
 
-  rounding = if capacity > most_unpaged_buckets { page_bytes } else { 0 }
-  histogram_bytes = i128(histogram_overhead + (capacity + 1) * bucket_bytes + rounding)
-  estimates = (i128(@region_count) + 1) * i128(@percentiles.size + 2)
+  margin = if capacity > most_small_buckets { large_histogram_margin } else { 0 }
+  histogram_bytes = i128(histogram_overhead + (capacity + 1) * bucket_bytes + margin)
+  summary_bytes = summary_overhead + i128(@percentiles.size) * estimate_bytes
   tracker_overhead
     + i128(@windows.size) * window_overhead
     + @most_histograms() * histogram_bytes
-    + estimates * estimate_bytes
+    + (i128(@region_count) + 1) * summary_bytes
     + if @uses_parcels() { @parcel_overhead() } else { 0 }
 }
 
-// A name is kept and is copied into a parcel, and either may be rounded up to a page. A receiver
-// also keeps which of the open seconds it has had from each source.
+// What a sender or a receiver needs besides histograms. It keeps its names, and a receiver also
+// keeps which of the open seconds it has had from each source.
 fn Config.parcel_overhead(self) -> i128 {
   claim result == @bytes_for_parcels()
 
@@ -172,9 +205,9 @@ fn Config.parcel_overhead(self) -> i128 {
   name_bytes = i128(@name.size)
     + @sources.sum(name => i128(name.size))
     + @region_names.sum(name => i128(name.size))
-  page_bytes
+  parcel_frame_overhead
     + names * name_overhead
-    + 3 * name_bytes
+    + copies_of_a_name * name_bytes
     + i128(@sources.size) * (source_overhead + i128(@open_seconds()) * source_bytes_per_second)
 }
 

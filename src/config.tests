@@ -34,7 +34,7 @@ test "histograms get as many buckets as the limit allows, until they have no use
   expect capacity_within(Int.max_value()) == grid.finest_cell_count
 }
 
-test "a histogram only grows past 3,200 buckets once there's a page to spare for it" {
+test "a histogram only grows past 3,200 buckets once there's room for its margin" {
   limit = Int(newsroom.peak_bytes(3200) + newsroom.most_histograms() * (4096 + 40))
   expect capacity_within(limit - 1) == 3200 and capacity_within(limit) == 3201
 }

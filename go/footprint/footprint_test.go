@@ -1,7 +1,7 @@
 //go:build linux && !race
 
 // These tests hold the memory limit against what the system says that the process has, which includes
-// whatever malloc keeps after it's freed. The race detector has its own malloc, so they run without it.
+// the spare blocks in each tracker's pool. The race detector needs much memory itself, so they run without it.
 package footprint
 
 import (
@@ -52,10 +52,12 @@ func TestASenderAndItsReceiverStayWithinTheirLimits(t *testing.T) {
 		receiver.pass(1, 0)
 	}
 	sender := startStream(t, config)
-	sender.config.MemoryLimit += receiver.config.MemoryLimit
+
+	// Both are in this one process, so it may grow by their two limits together.
+	bothLimits := sender.config.MemoryLimit + receiver.config.MemoryLimit
 	for _, onThread := range threads {
 		onThread(func() { sender.pass(60, 200) })
-		sender.expectWithinLimit()
+		expectGrowthWithin(t, sender.bytesBefore, bothLimits)
 	}
 }
 
