@@ -21,7 +21,8 @@ const (
 )
 
 // A courier posts parcels to a receiver. Each has its own goroutine, so that a slow one holds up neither
-// the collector nor the others. They're made about once a second, so there are only 30 or so at a time.
+// the collector nor the others. They're made about once a second, so there are only 30 or so at a time,
+// until the tracker finishes and makes one for each open second at once.
 type courier struct {
 	url    string
 	client *http.Client
